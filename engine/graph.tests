@@ -1,0 +1,46 @@
+fn ways(pairs: [(Text, F64)]) -> List<Transition<Text>> {
+  pairs.map(((to, rate)) => Transition { to, rate })
+}
+
+test "states are numbered as they're first named" {
+  var graph = Graph<Text>.new("up")
+  row = graph.row(start, _ => ways([("slow", 1.0), ("down", 2.0), ("slow", 4.0)]))
+  expect row.edges.map(edge => (edge.to, edge.rate)) == [(1, 1.0), (2, 2.0), (1, 4.0)]
+  expect row.exit_rate == 7.0
+  expect graph.state(2) == "down"
+  expect graph.row(2, _ => ways([("up", 3.0)])).edges == [Edge { to: start, rate: 3.0 }]
+}
+
+test "loops and rates of zero are left out" {
+  var graph = Graph<Text>.new("up")
+  expect graph.row(start, _ => ways([("up", 1e300), ("down", 0.0), ("slow", -0.0)])) == Row {}
+  expect graph.listings.size == 1
+}
+
+test "a bad rate is refused, even on a loop" {
+  var graph = Graph<Text>.new("up")
+  listed = ways([("slow", 1.0), (each("up", "down"), each(-1e-300, F64.infinity(), F64.nan()))])
+  expect graph.row(start, _ => listed) fails BadRate { from: "up", .. }
+}
+
+test "rates whose total overflows are refused" {
+  var graph = Graph<Text>.new("up")
+  listed = ways([("slow", 1e308), ("down", 1e308)])
+  expect graph.row(start, _ => listed) fails BadRate { from: "up", to: "down", .. }
+}
+
+test "a state is requested once, whether or not its rates are refused" {
+  var graph = Graph<Text>.new("up"), requests = 0, refusals = 0
+  rate = each(1.0, -1.0)
+  for _ in 0..3 {
+    _ = graph.row(start, _ => {
+      requests += 1
+      ways([("down", rate)])
+    }) catch _ {
+      refusals += 1
+    }
+  }
+
+  expect requests == 1
+  expect refusals == if rate < 0.0 { 3 } else { 0 }
+}
