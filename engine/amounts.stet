@@ -2,3 +2,6 @@
 // proof can follow. It can't follow their sizes through a long sum, and so can't rule out the NaN
 // that an overflow could lead to, which is why this doesn't say `it >= 0.0`.
 pub type Amount = F64 where not (it < 0.0)
+
+// The chance of being somewhere at a time, and the expected time that's been spent there so far.
+pub data Tally { chance: Amount = 0.0, time: Amount = 0.0 }

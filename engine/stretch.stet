@@ -1,0 +1,167 @@
+// Advances a distribution across one stretch of time, by uniformization. A clock ticks at a rate
+// that no state exceeds. At each tick, each state passes on the part of its mass that its rates
+// call for, and the answer is the weighted sum of the distributions between the ticks.
+//
+// A state is closed until the caller opens it by giving its row. A closed state keeps whatever
+// flows into it, so the work is only done where there's probability.
+
+import ./amounts { Amount, Tally }
+import ./graph { Row }
+import ./poisson { Weight }
+
+// The rate of the clock, how long it runs, and the mass that's too small to be worth following.
+pub data Plan { rate: Amount, duration: Amount, negligible: Amount }
+
+// What to do with a closed state that probability has reached: open it, or ask again when it holds
+// a greater chance.
+pub type Verdict = open(Row) | closed_until(F64)
+
+// The tallies by state number, the tally of the mass that was dropped as negligible, and the
+// greatest exit rate among the open states that still matter at the end.
+pub data Spread { tallies: List<(Size, Tally)>, dropped: Tally, fastest: Amount }
+
+// If a state is opened that's faster than the clock, the stretch has to be planned again.
+pub type Outcome = finished(Spread) | outrun_by(Amount)
+
+// Where the stretch keeps one state. Its moves are those from `first_move` up to `end_move`.
+type Slot { exit_rate: Amount = 0.0, stay: Amount = 1.0, first_move: Size = 0, end_move: Size = 0 }
+
+// The share of a slot's mass that each tick passes to another slot.
+type Move { to: Size, share: Amount }
+
+type Closed { slot: Size, until: F64 }
+
+type Stretch {
+  plan: Plan,
+  // A state's position here is its slot, which indexes the next four lists.
+  states: Set<Size> = Set(),
+  slots: List<Slot> = [],
+  masses: List<Amount> = [],
+  next_masses: List<Amount> = [],
+  tallies: List<Tally> = [],
+  moves: List<Move> = [],
+  closed: List<Closed> = [],
+  dropped_mass: Amount = 0.0,
+  dropped: Tally = Tally {},
+}
+
+// Advances the chances, which are given by state number. `judge` is given a closed state and a
+// lower bound on the chance that it will hold at the end.
+pub fn advance<E>(
+  chances: [(Size, Amount)],
+  plan: Plan,
+  judge: fn(Size, Amount) -> Verdict fails E,
+) -> Outcome fails E {
+  var stretch = Stretch { plan }
+  for (state, chance) in chances {
+    slot = stretch.slot_of(state)
+    stretch.masses[slot] += chance
+  }
+
+  weights = poisson.weights(plan.rate * plan.duration, plan.negligible)
+  for weight in weights.by_ticks {
+    if stretch.open_reached(weight.reached, judge) is some(rate) { return :outrun_by(rate) }
+    stretch.tick(weight)
+  }
+
+  :finished(stretch.spread(weights.left_out * chances.sum(((_, chance)) => chance)))
+}
+
+fn Stretch.slot_of(edit self, state: Size) -> Size {
+  if @states.position(state) is some(slot) { return slot }
+  slot = @slots.size
+  @states.add(state)
+  @slots.push(Slot {})
+  @masses.push(0.0)
+  @next_masses.push(0.0)
+  @tallies.push(Tally {})
+  @closed.push(Closed { slot, until: 0.0 })
+  slot
+}
+
+// Asks about the closed states that are due. Returns the exit rate of one that outruns the clock.
+fn Stretch.open_reached<E>(
+  edit self,
+  tick_chance: Amount,
+  judge: fn(Size, Amount) -> Verdict fails E,
+) -> Amount? fails E {
+  // Going backward skips what `open` adds, which has no mass yet.
+  for at in reverse 0..@closed.size {
+    Closed { slot, until } = @closed[at]
+    chance = @masses[slot] * tick_chance
+    if @masses[slot] < @plan.negligible or chance < until { continue }
+
+    match judge(@states.key_at(slot), chance) {
+      :closed_until(greater) => @closed[at].until = greater
+      :open(row) => {
+        if row.exit_rate > @plan.rate { return row.exit_rate }
+        _ = @closed.swap_remove(at)
+        @open(slot, row)
+      }
+    }
+  }
+
+  none
+}
+
+fn Stretch.open(edit self, slot: Size, row: Row) {
+  require row.exit_rate <= @plan.rate
+
+  // A state with no way out acts as it did while it was closed, and the clock's rate may be zero.
+  if row.exit_rate == 0.0 { return }
+
+  first_move = @moves.size
+  for edge in row.edges {
+    to = @slot_of(edge.to)
+    @moves.push(Move { to, share: edge.rate / @plan.rate })
+  }
+
+  stay = 1.0 - row.exit_rate / @plan.rate
+  @slots[slot] = Slot { exit_rate: row.exit_rate, stay, first_move, end_move: @moves.size }
+}
+
+// Adds the present distribution to the tallies, and then moves it on by one tick.
+fn Stretch.tick(edit self, weight: Weight) {
+  var dropped_mass = @dropped_mass
+  for at, slot in @slots {
+    mass = replace(edit @masses[at], 0.0)
+
+    // Dropping these lets a state go quiet, and keeps slow subnormal numbers out of this loop.
+    if mass < @plan.negligible {
+      dropped_mass += mass
+      continue
+    }
+
+    add_mass(edit @tallies[at], mass, weight)
+    @next_masses[at] += mass * slot.stay
+    for move in @moves[slot.first_move..slot.end_move] {
+      @next_masses[move.to] += mass * move.share
+    }
+  }
+
+  swap(edit @masses, edit @next_masses)
+  @dropped_mass = dropped_mass
+  add_mass(edit @dropped, dropped_mass, weight)
+}
+
+// Until the stretch ends, a tally's time is a fraction of the duration.
+fn add_mass(edit tally: Tally, mass: Amount, weight: Weight) {
+  tally.chance += mass * weight.at_end
+  tally.time += mass * weight.time_share
+}
+
+// `unweighed` is the mass that belongs to the counts of ticks that were left out.
+fn Stretch.spread(self, unweighed: Amount) -> Spread {
+  var tallies = List<(Size, Tally)>(), fastest: Amount = 0.0
+  for at, Tally { chance, time } in @tallies {
+    tallies.push((@states.key_at(at), Tally { chance, time: time * @plan.duration }))
+    if chance >= @plan.negligible { fastest = max(fastest, @slots[at].exit_rate) }
+  }
+
+  dropped = Tally {
+    chance: @dropped.chance + unweighed,
+    time: (@dropped.time + unweighed) * @plan.duration,
+  }
+
+  Spread { tallies, dropped, fastest }
+}

@@ -1,0 +1,62 @@
+import ./graph { Edge }
+
+fn only_to(state: Size, rate: Amount) -> Verdict {
+  :open(Row { edges: [Edge { to: state, rate }], exit_rate: rate })
+}
+
+fn spread_from_zero(plan: Plan, judge: fn(Size, Amount) -> Verdict) -> Spread {
+  :finished(spread) = advance([(0, 1.0)], plan, judge) else panic("the clock is fast enough")
+  spread
+}
+
+test "a machine that breaks and is repaired follows its formula, at any clock rate" {
+  plan = Plan { rate: each(3.0, 3.5, 900.0), duration: 0.7, negligible: 1e-30 }
+  spread =
+    spread_from_zero(plan, (state, _) => if state == 0 { only_to(1, 1.0) } else { only_to(0, 3.0) })
+  down = spread.tallies[1].1
+  settled = 1.0 - (-4.0 * 0.7).exp()
+  expect down.chance.is_near(settled / 4.0, 1e-13)
+  expect down.time.is_near(0.7 / 4.0 - settled / 16.0, 1e-13)
+  expect spread.fastest == 3.0
+}
+
+test "a state that's faster than the clock stops the stretch" {
+  plan = Plan { rate: 2.0, duration: 1.0, negligible: 1e-30 }
+  outcome = advance([(0, 1.0)], plan, (state, _) => only_to(state + 1, F64(state + 1)))
+  expect outcome == :outrun_by(3.0)
+}
+
+test "a closed state keeps what flows in, and is asked about again only when it's due" {
+  var asked = List<F64>()
+  spread = spread_from_zero(
+    Plan { rate: 50.0, duration: 1.0, negligible: 1e-30 },
+    (state, chance) => {
+      if state == 0 { return only_to(1, 1.0) }
+      asked.push(chance)
+      :closed_until(if chance < 0.3 { 0.3 } else { 0.7 })
+    },
+  )
+
+  expect spread.tallies[1].1.chance.is_near(1.0 - (-1.0).exp(), 1e-13)
+  expect asked.size == 2 and 0.3 <= asked[1] < 0.32
+}
+
+test "mass and time that are dropped are accounted for" {
+  plan = Plan { rate: 2.0, duration: 20.0, negligible: 1e-3 }
+  spread = spread_from_zero(plan, (state, _) => only_to(state + 1, 1.0))
+  expect spread.dropped.chance > 1e-3
+  chance = spread.tallies.sum(((_, tally)) => tally.chance) + spread.dropped.chance
+  time = spread.tallies.sum(((_, tally)) => tally.time) + spread.dropped.time
+  expect chance.is_near(1.0, 1e-14) and time.is_near(20.0, 1e-12)
+}
+
+test "a state that has emptied no longer sets the pace" {
+  plan = Plan { rate: 1000.0, duration: 1.0, negligible: 1e-30 }
+  spread = spread_from_zero(plan, (state, _) => match state {
+    0 => only_to(1, 900.0)
+    1 => only_to(2, 0.5)
+    else => :open(Row {})
+  })
+
+  expect spread.fastest == 0.5
+}
