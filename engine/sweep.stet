@@ -1,0 +1,91 @@
+// Follows the distribution from time zero, a stretch at a time. Each stretch's clock is only as
+// fast as the states that hold probability then, so a fast state costs nothing once it has emptied.
+
+import math { ExactSum }
+import ./amounts { Amount, Tally }
+import ./graph
+import ./stretch { Plan, Spread, Verdict }
+
+// A longer stretch spends less of its work on the Poisson tail, but loses more if it's outrun.
+const ticks_per_stretch = 4096.0
+
+// The clock runs this much faster than it has to, so that rising rates seldom outrun it.
+const headroom = 1.125
+
+// One stretch's rounding moves the total by about 1e-12. Only a bug could move it this far.
+const greatest_drift = 1e-6
+
+// By `time`, the model has a rate that's so high that a stretch at that rate would be lost in the
+// rounding of the time.
+pub data TooStiff { time: F64, rate: F64 }
+
+pub TooStiff is Shown {
+  fn text(self) -> Text { "the rate {@rate} is too high to follow at the time {@time}" }
+}
+
+pub type Sweep {
+  negligible: Amount,
+  now: Amount = 0.0,
+  // The exit rate that the next stretch's clock has to keep up with.
+  fastest: Amount = 0.0,
+  // A tally for each state that has been reached, whether or not it was opened.
+  pub readonly tallies: Map<Size, Tally>,
+  pub readonly dropped: Tally = Tally {},
+}
+
+pub fn Sweep.new(negligible: Amount) -> Sweep {
+  Sweep { negligible, tallies: Map.of_pairs([(graph.start, Tally { chance: 1.0 })]) }
+}
+
+// Moves on to a later time. `judge` says which states are open, as it does for a stretch.
+pub fn Sweep.advance_to<E>(edit self, stop: Amount, judge: fn(Size, Amount) -> Verdict fails E)
+    fails E | TooStiff {
+  while @now < stop {
+    rate = min(@fastest * headroom, F64.max_value())
+    end = if rate == 0.0 { stop } else { min(@now + ticks_per_stretch / rate, stop) }
+    if end <= @now { fail TooStiff { time: @now, rate: @fastest } }
+
+    plan = Plan { rate, duration: end - @now, negligible: @negligible }
+    match stretch.advance(@chances(), plan, judge) {
+      :outrun_by(exit_rate) => @fastest = exit_rate
+      :finished(spread) => {
+        @absorb(spread, plan.duration)
+        @rescale()
+        @now = end
+      }
+    }
+  }
+}
+
+fn Sweep.chances(self) -> List<(Size, Amount)> {
+  @tallies.filter_map((state, tally) => if tally.chance > 0.0 {
+    (state, tally.chance)
+  } else {
+    none
+  })
+}
+
+fn Sweep.absorb(edit self, spread: Spread, duration: Amount) {
+  for (state, added) in spread.tallies {
+    edit tally = @tallies.get_or_insert(state, Tally {})
+    tally.chance = added.chance
+    tally.time += added.time
+  }
+
+  @dropped.time += @dropped.chance * duration + spread.dropped.time
+  @dropped.chance += spread.dropped.chance
+  @fastest = spread.fastest
+}
+
+// A state's shares round the same way at every tick, so without this the total would drift
+// steadily away from one.
+fn Sweep.rescale(edit self) {
+  var sum = ExactSum.new()
+  sum.add(@dropped.chance)
+  for _, tally in @tallies { sum.add(tally.chance) }
+  total = sum.value()
+  if not total.is_near(1.0, greatest_drift) { panic("a stretch gained or lost probability") }
+
+  @dropped.chance /= total
+  for _, edit tally in @tallies { tally.chance /= total }
+}
