@@ -1,0 +1,69 @@
+// The states that one question has explored, and the choice of which to explore next.
+
+import ./amounts { Amount }
+
+// One round lowers the bar for exploring a state by a factor between these. A small factor follows
+// the order of the leaks more closely, and a large one needs fewer rounds.
+const least_factor = 2.0
+const greatest_factor = 1000.0
+
+// The chance that has flowed into a state that isn't explored.
+pub data Leak { state: Size, chance: Amount }
+
+pub type Region {
+  pub readonly max_states: Int,
+  pub readonly explored: Set<Size> = Set(),
+  // The last round's factor, and how many states there were before it.
+  last_round: Round? = none,
+}
+
+type Round { factor: F64, size_before: Size }
+
+pub fn Region.new(max_states: Int) -> Region {
+  require max_states >= 1
+
+  Region { max_states }
+}
+
+pub fn Region.is_full(self) -> Bool { @explored.size >= @max_states }
+
+// Explores a state, if there's room.
+pub fn Region.admit(edit self, state: Size) {
+  if not @is_full() { @explored.add(state) }
+}
+
+// Begins a round by exploring the greatest leaks, in order, for as long as there's room. Returns
+// the round's bar, which is the chance that has to leak into a state for it to be explored.
+pub fn Region.grow(edit self, leaks: [Leak], tolerance: F64) -> F64 {
+  require not leaks.is_empty()
+
+  ranked = leaks.sorted_by(leak => -leak.chance)
+  greatest = ranked[0].chance
+  factor = @next_factor()
+  @last_round = Round { factor, size_before: @explored.size }
+
+  // Leaks that are all below this would use only a quarter of the tolerance between them.
+  harmless = tolerance / (4.0 * F64(leaks.size))
+  bar = min(max(greatest / factor, harmless), greatest)
+  for leak in ranked {
+    if leak.chance >= bar { @admit(leak.state) }
+  }
+
+  bar
+}
+
+// Within a round, states are explored in the order that they pass the bar, whatever their leaks
+// come to. So a round shouldn't be bold enough to use up the room. This aims halfway to the limit,
+// on a log scale, supposing that growth answers to the factor as it did in the last round.
+fn Region.next_factor(self) -> F64 {
+  size = F64(@explored.size)
+  wanted_growth = (F64(@max_states) / size).sqrt()
+  factor = match @last_round {
+    some(last) if last.size_before < @explored.size => {
+      last.factor.pow(wanted_growth.ln() / (size / F64(last.size_before)).ln())
+    }
+    else => wanted_growth
+  }
+
+  factor.clamp(least_factor, greatest_factor)
+}
