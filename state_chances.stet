@@ -1,3 +1,144 @@
 // Computes how the chances of a continuous-time Markov model's states change over time.
+//
+// Give a Model a starting state and a function that lists a state's transitions, and then ask it
+// questions. There may be endlessly many states. Only the likely ones are explored, and each answer
+// says how much probability that left out.
 
 pub module
+
+import math { exact_sum }
+import ./engine/amounts
+import ./engine/graph { BadEdge, Graph }
+import ./engine/search { Reading }
+import ./engine/sweep
+
+// An F64 that isn't negative.
+pub type Amount = amounts.Amount
+
+// A way out of a state: `Transition { to, rate }`. The rate is how many times it would be taken for
+// each unit of time spent in that state.
+pub type Transition<State: Owned> = graph.Transition<State>
+
+// The rate is negative or isn't finite, or it takes its state's total rate beyond an F64.
+pub data BadRate<State: Owned> { from: State, to: State, rate: F64 }
+
+pub BadRate<State: Owned> is Shown {
+  fn text(self) -> Text {
+    "rates have to be 0 or more, with a finite total, but a transition has the rate {@rate}"
+  }
+}
+
+// `TooStiff { time, rate }`: steps at that rate would be lost in the rounding of that time.
+pub type TooStiff = sweep.TooStiff
+
+// When to stop exploring. The limits apply to each question separately.
+pub data Limits {
+  // The probability that an answer may leave out, which is above 0 and below 1.
+  tolerance: F64 = 1e-9,
+  // The most states to explore, even if that leaves out more than the tolerance.
+  max_states: Int = 1_000_000,
+}
+
+pub type BadQuestion = time(F64) | tolerance(F64) | max_states(Int)
+
+pub BadQuestion is Shown {
+  fn text(self) -> Text {
+    match self {
+      :time(time) => "a time has to be finite and 0 or more, but one is {time}"
+      :tolerance(tolerance) => "the tolerance has to be above 0 and below 1, but it's {tolerance}"
+      :max_states(count) => "max_states has to be 1 or more, but it's {count}"
+    }
+  }
+}
+
+// A model remembers the transitions that it has requested, so later questions don't request them
+// again. Earlier questions make no difference to an answer.
+pub type Model<State: Key + Copy + Owned> {
+  states: Graph<State>,
+  transitions: fn(State) -> List<Transition<State>>,
+}
+
+// `transitions` is a named function, which may have some arguments filled in, as in
+// `queue(_, settings)`. A state with no transitions is never left.
+pub fn Model.new(
+  start: State,
+  take transitions: fn(State) -> List<Transition<State>>,
+) -> Model<State> {
+  Model { states: Graph.new(start), transitions }
+}
+
+// Returns a snapshot for each of the times, which may be in any order.
+pub fn Model.at(edit self, times: [F64], limits: Limits = Limits {}) -> List<Snapshot<State>>
+    fails BadQuestion | BadRate<State> | TooStiff {
+  checked_times = check_question(times, limits)
+  findings = search.run(
+    edit @states,
+    @transitions,
+    checked_times,
+    limits.tolerance,
+    limits.max_states,
+  ) catch BadEdge { from, to, rate } {
+    fail BadRate<State> { from: @states.state(from), to: @states.state(to), rate }
+  }
+
+  List.filled_by(times.size, at => {
+    Reading { tallies, remainder } = findings.readings[at]
+    Snapshot {
+      time: times[at],
+      visits: tallies.map(((number, tally)) => {
+        Visit<State> { state: @states.state(number), chance: tally.chance }
+      }),
+      remainder: remainder.chance,
+      meets_tolerance: remainder.chance <= limits.tolerance,
+      explored_count: findings.explored_count,
+    }
+  })
+}
+
+fn check_question(times: [F64], limits: Limits) -> List<Amount> fails BadQuestion {
+  if not (0.0 < limits.tolerance < 1.0) { fail :tolerance(limits.tolerance) }
+  if limits.max_states < 1 { fail :max_states(limits.max_states) }
+
+  var checked = List<Amount>()
+  for time in times {
+    if time < 0.0 or not time.is_finite() { fail :time(time) }
+    checked.push(time)
+  }
+
+  checked
+}
+
+// Where the model may be at one time. A path counts only if it has stayed among the explored
+// states, so no chance here is too high, and together they're too low by the remainder.
+pub data Snapshot<State: Owned> {
+  time: F64,
+  // The explored states that probability has reached.
+  visits: List<Visit<State>>,
+  // The probability that's left out.
+  remainder: Amount,
+  // This is false if the search stopped at `max_states` with too great a remainder.
+  meets_tolerance: Bool,
+  // How many states were explored for the whole question.
+  explored_count: Size,
+}
+
+// The chance of being in a state at a snapshot's time.
+pub data Visit<State: Owned> { state: State, chance: Amount }
+
+// The true value lies between these, within rounding.
+pub data Bounds { low: Amount, high: Amount }
+
+pub Bounds is Shown {
+  fn text(self) -> Text { "{@low} to {@high}" }
+}
+
+// Returns the chance that the condition holds at this time.
+pub fn Snapshot.chance(self, condition: fn(State) -> Bool) -> Bounds {
+  counted = exact_sum(@visits.map(visit => if condition(visit.state) { visit.chance } else { 0.0 }))
+  bounds(counted, @remainder, 1.0)
+}
+
+// Rounding can take a sum a little past the most that it could really be.
+fn bounds(counted: Amount, missing: Amount, most: Amount) -> Bounds {
+  Bounds { low: min(counted, most), high: min(counted + missing, most) }
+}

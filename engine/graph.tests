@@ -20,13 +20,13 @@ test "loops and rates of zero are left out" {
 test "a bad rate is refused, even on a loop" {
   var graph = Graph<Text>.new("up")
   listed = ways([("slow", 1.0), (each("up", "down"), each(-1e-300, F64.infinity(), F64.nan()))])
-  expect graph.row(start, _ => listed) fails BadRate { from: "up", .. }
+  expect graph.row(start, _ => listed) fails BadEdge { from: 0, .. }
 }
 
 test "rates whose total overflows are refused" {
   var graph = Graph<Text>.new("up")
   listed = ways([("slow", 1e308), ("down", 1e308)])
-  expect graph.row(start, _ => listed) fails BadRate { from: "up", to: "down", .. }
+  expect graph.row(start, _ => listed) fails BadEdge { from: 0, to: 2, .. }
 }
 
 test "a state is requested once, whether or not its rates are refused" {

@@ -1,0 +1,98 @@
+type Machine = up | down
+
+fn machine(state: Machine) -> List<Transition<Machine>> {
+  match state {
+    :up => [Transition { to: :down, rate: 1.0 }]
+    :down => [Transition { to: :up, rate: 3.0 }]
+  }
+}
+
+// Customers arrive at a steady rate, and each has a server of their own.
+fn crowd(size: Int, arrival_rate: F64) -> List<Transition<Int>> {
+  [Transition { to: size + 1, rate: arrival_rate }, Transition { to: size - 1, rate: F64(size) }]
+}
+
+fn counter(count: Int, rate: F64) -> List<Transition<Int>> { [Transition { to: count + 1, rate }] }
+
+fn poisson_chance(mean: F64, count: Int) -> F64 {
+  (F64(count) * mean.ln() - mean - F64(count + 1).ln_gamma()).exp()
+}
+
+fn Bounds.holds(self, truth: F64) -> Bool { @low - 1e-12 <= truth <= @high + 1e-12 }
+
+fn Bounds.pins(self, truth: F64) -> Bool { @holds(truth) and @high - @low <= 1e-8 }
+
+test "snapshots come in the order of their times, even unsorted or repeated" {
+  var model = Model<Machine>.new(:up, machine)
+  times = [2.0, 0.0, 0.1, 2.0, 1000.0]
+  snapshots = model.at(times)
+  expect snapshots.map(snapshot => snapshot.time) == times[..]
+  for snapshot in snapshots {
+    expect snapshot.chance(state => state == :down).pins((1.0 - (-4.0 * snapshot.time).exp()) / 4.0)
+  }
+
+  expect model.at([]).is_empty()
+}
+
+test "at time zero, the model is surely at its start" {
+  var model = Model<Machine>.new(:down, machine)
+  snapshot = model.at([0.0])[0]
+  expect snapshot.visits.map(visit => (visit.state, visit.chance)) == [(Machine.down, 1.0)]
+  expect snapshot.remainder == 0.0
+}
+
+test "a start with no way out is never left" {
+  var model = Model<Int>.new(7, counter(_, 0.0))
+  expect model.at([F64.max_value()])[0].chance(count => count == 7)
+    == Bounds { low: 1.0, high: 1.0 }
+}
+
+test "rates may rise without limit" {
+  var model = Model<Int>.new(0, crowd(_, 40.0))
+  snapshot = model.at([3.0])[0]
+  expect snapshot.meets_tolerance and snapshot.remainder <= 1e-9 and snapshot.explored_count < 100
+  for size in 0..120 {
+    expect snapshot
+      .chance(each_size => each_size == size)
+      .pins(poisson_chance(40.0 * (1.0 - (-3.0).exp()), size))
+  }
+}
+
+test "at the state limit, the answer says so and its bounds still hold" {
+  var model = Model<Int>.new(0, counter(_, 1.0))
+  [early, late] = model.at([0.01, 10.0], Limits { max_states: 8 }) else panic("there are two times")
+  expect early.meets_tolerance and not late.meets_tolerance and late.explored_count == 8
+  expect late.remainder.is_near(1.0 - List.filled_by(8, n => poisson_chance(10.0, n)).sum(), 1e-12)
+  expect late.chance(count => count == 12).holds(poisson_chance(10.0, 12))
+}
+
+test "earlier questions make no difference to an answer" {
+  var fresh = Model<Int>.new(5, crowd(_, 4.0)), used = Model<Int>.new(5, crowd(_, 4.0))
+  _ = used.at([30.0], Limits { tolerance: 1e-14 })
+  limits = Limits { max_states: each(6, 1000) }
+  expect used.at([1.0], limits) == fresh.at([1.0], limits)
+}
+
+data Room { floor: Int, name: Text }
+
+fn stairs(room: Room) -> List<Transition<Room>> {
+  [Transition { to: Room { floor: room.floor + 1, name: "{room.name}+" }, rate: 2.0 }]
+}
+
+test "a state can be a record that holds text" {
+  var model = Model<Room>.new(Room { floor: 0, name: "hall" }, stairs)
+  expect model.at([1.0])[0].chance(room => room.name == "hall++").pins(poisson_chance(2.0, 2))
+}
+
+test "a question that makes no sense is refused" {
+  var model = Model<Machine>.new(:up, machine)
+  bad = each(-1.0, F64.infinity(), F64.nan())
+  expect model.at([1.0, bad]) fails BadQuestion.time(_)
+  expect model.at([1.0], Limits { tolerance: each(bad, 0.0, 1.0) }) fails BadQuestion.tolerance(_)
+  expect model.at([], Limits { max_states: each(0, -1) }) fails BadQuestion.max_states(_)
+}
+
+test "a bad rate is refused each time that it's reached" {
+  var model = Model<Int>.new(0, counter(_, -2.0))
+  for _ in 0..2 { expect model.at([1.0]) fails BadRate { from: 0, to: 1, .. } }
+}
