@@ -6,7 +6,7 @@
 
 pub module
 
-import math { exact_sum }
+import math { ExactSum, exact_sum }
 import ./engine/amounts
 import ./engine/graph { BadEdge, Graph }
 import ./engine/search { Reading }
@@ -84,11 +84,12 @@ pub fn Model.at(edit self, times: [F64], limits: Limits = Limits {}) -> List<Sna
   List.filled_by(times.size, at => {
     Reading { tallies, remainder } = findings.readings[at]
     Snapshot {
-      time: times[at],
+      time: checked_times[at],
       visits: tallies.map(((number, tally)) => {
-        Visit<State> { state: @states.state(number), chance: tally.chance }
+        Visit<State> { state: @states.state(number), chance: tally.chance, time: tally.time }
       }),
       remainder: remainder.chance,
+      remainder_time: remainder.time,
       meets_tolerance: remainder.chance <= limits.tolerance,
       explored_count: findings.explored_count,
     }
@@ -111,19 +112,22 @@ fn check_question(times: [F64], limits: Limits) -> List<Amount> fails BadQuestio
 // Where the model may be at one time. A path counts only if it has stayed among the explored
 // states, so no chance here is too high, and together they're too low by the remainder.
 pub data Snapshot<State: Owned> {
-  time: F64,
+  time: Amount,
   // The explored states that probability has reached.
   visits: List<Visit<State>>,
   // The probability that's left out.
   remainder: Amount,
+  // The expected time that's left out. With the visits' times, it adds up to `time`.
+  remainder_time: Amount,
   // This is false if the search stopped at `max_states` with too great a remainder.
   meets_tolerance: Bool,
   // How many states were explored for the whole question.
   explored_count: Size,
 }
 
-// The chance of being in a state at a snapshot's time.
-pub data Visit<State: Owned> { state: State, chance: Amount }
+// The chance of being in a state at a snapshot's time, and the expected time spent there until
+// then.
+pub data Visit<State: Owned> { state: State, chance: Amount, time: Amount }
 
 // The true value lies between these, within rounding.
 pub data Bounds { low: Amount, high: Amount }
@@ -136,6 +140,37 @@ pub Bounds is Shown {
 pub fn Snapshot.chance(self, condition: fn(State) -> Bool) -> Bounds {
   counted = exact_sum(@visits.map(visit => if condition(visit.state) { visit.chance } else { 0.0 }))
   bounds(counted, @remainder, 1.0)
+}
+
+// Returns the expected time for which the condition holds, from time zero until this time.
+pub fn Snapshot.time_in(self, condition: fn(State) -> Bool) -> Bounds {
+  counted = exact_sum(@visits.map(visit => if condition(visit.state) { visit.time } else { 0.0 }))
+  bounds(counted, @remainder_time, @time)
+}
+
+// An expected reward. What's earned in the time that's left out can't be known, but if every state
+// earns at a rate from a to b, it's from `a * missing_time` to `b * missing_time`.
+pub data Reward { counted: F64, missing_time: Amount }
+
+// Returns the expected reward from time zero until this time. `rate_of` gives what a state earns
+// for each unit of time, which is negative for a cost.
+pub fn Snapshot.reward<State: Copy + Owned>(self, rate_of: fn(State) -> F64) -> Reward
+    fails BadReward<State> {
+  var total = ExactSum.new()
+  for visit in @visits {
+    rate = rate_of(visit.state)
+    if not rate.is_finite() { fail BadReward<State> { state: visit.state, rate } }
+    total.add_product(rate, visit.time)
+  }
+
+  Reward { counted: total.value(), missing_time: @remainder_time }
+}
+
+// A state's reward rate isn't finite.
+pub data BadReward<State: Owned> { state: State, rate: F64 }
+
+pub BadReward<State: Owned> is Shown {
+  fn text(self) -> Text { "a reward's rate has to be finite, but one is {@rate}" }
 }
 
 // Rounding can take a sum a little past the most that it could really be.

@@ -96,3 +96,37 @@ test "a bad rate is refused each time that it's reached" {
   var model = Model<Int>.new(0, counter(_, -2.0))
   for _ in 0..2 { expect model.at([1.0]) fails BadRate { from: 0, to: 1, .. } }
 }
+
+test "the time in a condition counts from time zero" {
+  var model = Model<Machine>.new(:up, machine)
+  for snapshot in model.at([8.0, 0.0, 0.5]) {
+    downtime = snapshot.time / 4.0 - (1.0 - (-4.0 * snapshot.time).exp()) / 16.0
+    expect snapshot.time_in(state => state == :down).pins(downtime)
+    expect snapshot.time_in(_ => true).pins(snapshot.time)
+    expect snapshot
+      .reward(state => if state == :up { 10.0 } else { -50.0 }).counted
+      .is_near(10.0 * snapshot.time - 60.0 * downtime, 1e-11)
+  }
+}
+
+test "time that's left out widens the bounds, and is reported with a reward" {
+  var model = Model<Int>.new(0, counter(_, 1.0))
+  snapshot = model.at([5.0], Limits { max_states: 1 })[0]
+  at_start = 1.0 - (-5.0).exp()
+  Bounds { low, high } = snapshot.time_in(count => count > 0)
+  expect low == 0.0 and high.is_near(5.0 - at_start, 1e-13)
+
+  reward = snapshot.reward(_ => 2.0)
+  expect reward.counted.is_near(2.0 * at_start, 1e-13)
+  expect reward.missing_time.is_near(5.0 - at_start, 1e-13)
+}
+
+test "a reward may be as unbounded as the states" {
+  var model = Model<Int>.new(0, counter(_, 3.0))
+  expect model.at([10.0])[0].reward(count => F64(count)).counted.is_near(150.0, 1e-7)
+}
+
+test "a reward's rate has to be finite" {
+  var model = Model<Int>.new(0, counter(_, 3.0))
+  expect model.at([1.0])[0].reward(count => 1.0 / F64(count - 2)) fails BadReward { state: 2, .. }
+}
