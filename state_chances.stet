@@ -70,10 +70,39 @@ pub fn Model.new(
 // Returns a snapshot for each of the times, which may be in any order.
 pub fn Model.at(edit self, times: [F64], limits: Limits = Limits {}) -> List<Snapshot<State>>
     fails BadQuestion | BadRate<State> | TooStiff {
+  @snapshots(times, _ => false, limits)
+}
+
+// For each of the times, returns the chance that a target state has been reached by then, even if
+// it has been left since. If the start is a target, it's reached at time zero.
+pub fn Model.first_arrival(
+  edit self,
+  times: [F64],
+  is_target: fn(State) -> Bool,
+  limits: Limits = Limits {},
+) -> List<Arrival<State>> fails BadQuestion | BadRate<State> | TooStiff {
+  var arrivals = List<Arrival<State>>()
+  for stopped in take @snapshots(times, is_target, limits) {
+    chance = stopped.chance(is_target)
+    wait = stopped.time_in(state => not is_target(state))
+    arrivals.push(Arrival { chance, wait, stopped })
+  }
+
+  arrivals
+}
+
+// Returns snapshots of the model as it would be if it never left a target.
+fn Model.snapshots(
+  edit self,
+  times: [F64],
+  is_target: fn(State) -> Bool,
+  limits: Limits,
+) -> List<Snapshot<State>> {
   checked_times = check_question(times, limits)
   findings = search.run(
     edit @states,
     @transitions,
+    is_target,
     checked_times,
     limits.tolerance,
     limits.max_states,
@@ -113,7 +142,7 @@ fn check_question(times: [F64], limits: Limits) -> List<Amount> fails BadQuestio
 // states, so no chance here is too high, and together they're too low by the remainder.
 pub data Snapshot<State: Owned> {
   time: Amount,
-  // The explored states that probability has reached.
+  // The explored states, and any targets, that probability has reached.
   visits: List<Visit<State>>,
   // The probability that's left out.
   remainder: Amount,
@@ -128,6 +157,16 @@ pub data Snapshot<State: Owned> {
 // The chance of being in a state at a snapshot's time, and the expected time spent there until
 // then.
 pub data Visit<State: Owned> { state: State, chance: Amount, time: Amount }
+
+// How likely it is that a target has been reached by one time.
+pub data Arrival<State: Owned> {
+  chance: Bounds,
+  // The expected time until a target is reached, or until this time if that's sooner.
+  wait: Bounds,
+  // The model as it would be if it never left a target. Its chance for a target is the chance of
+  // reaching that one first.
+  stopped: Snapshot<State>,
+}
 
 // The true value lies between these, within rounding.
 pub data Bounds { low: Amount, high: Amount }

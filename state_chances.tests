@@ -130,3 +130,48 @@ test "a reward's rate has to be finite" {
   var model = Model<Int>.new(0, counter(_, 3.0))
   expect model.at([1.0])[0].reward(count => 1.0 / F64(count - 2)) fails BadReward { state: 2, .. }
 }
+
+test "an arrival counts even if the target has been left since" {
+  var model = Model<Machine>.new(:up, machine)
+  for arrival in model.first_arrival([2.0, 0.0, 1e300], state => state == :down) {
+    broken = 1.0 - (-arrival.stopped.time).exp()
+    expect arrival.chance.pins(broken) and arrival.wait.holds(broken)
+    expect arrival.wait.low.is_near(broken, 1e-12)
+  }
+
+  // The target is only a stop for that one question.
+  expect model.at([50.0])[0].chance(state => state == :down).pins(0.25)
+}
+
+test "a start that's a target is reached at once" {
+  var model = Model<Int>.new(0, counter(_, -1.0))
+  for arrival in model.first_arrival([0.0, 5.0], _ => true) {
+    expect arrival.chance == Bounds { low: 1.0, high: 1.0 }
+    expect arrival.wait == Bounds { low: 0.0, high: 0.0 }
+  }
+}
+
+test "a target that can't be reached has no chance beyond the remainder" {
+  var model = Model<Int>.new(0, counter(_, 1.0))
+  arrival = model.first_arrival([5.0], count => count < 0)[0]
+  expect arrival.chance == Bounds { low: 0.0, high: arrival.stopped.remainder }
+  expect arrival.stopped.meets_tolerance
+}
+
+fn fair_game(purse: Int) -> List<Transition<Int>> {
+  [Transition { to: purse + 1, rate: 0.5 }, Transition { to: purse - 1, rate: 0.5 }]
+}
+
+test "the gambler's ruin has its textbook odds and length" {
+  var model = Model<Int>.new(3, fair_game)
+  arrival = model.first_arrival([1e6], purse => purse is 0 | 10)[0]
+  expect arrival.stopped.chance(purse => purse == 10).pins(0.3)
+  expect arrival.wait.pins(21.0)
+}
+
+test "a rare arrival keeps its digits, given a tolerance that's smaller still" {
+  var model = Model<Int>.new(0, counter(_, 1.0))
+  chance = model.first_arrival([1.0], count => count == 30, Limits { tolerance: 1e-45 })[0].chance
+  truth = List.filled_by(40, extra => poisson_chance(1.0, 30 + extra)).sum()
+  expect (chance.low / truth).is_near(1.0, 1e-11) and (chance.high / truth).is_near(1.0, 1e-11)
+}

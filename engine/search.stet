@@ -5,7 +5,7 @@
 // every answer comes from a measuring sweep, which explores nothing new.
 
 import ./amounts { Amount, Tally }
-import ./graph { Graph, Transition }
+import ./graph { Graph, Row, Transition }
 import ./region { Leak, Region }
 import ./sweep { Sweep }
 
@@ -13,7 +13,7 @@ import ./sweep { Sweep }
 // would take years.
 const negligible_fraction = 1e-18
 
-// The tallies of the explored states at one time, and the tally of all the rest.
+// The tallies of the explored states and the targets at one time, and the tally of all the rest.
 pub data Reading { tallies: List<(Size, Tally)> = [], remainder: Tally = Tally {} }
 
 // A reading for each time, in the order that the times were given.
@@ -22,11 +22,14 @@ pub data Findings { readings: List<Reading>, explored_count: Size }
 // One sweep's readings, and its leaks at the last of their times.
 data Pass { readings: List<Reading>, leaks: List<Leak> }
 
-type Search { negligible: Amount, region: Region }
+// `targets` has the target states that probability has reached.
+type Search { negligible: Amount, region: Region, targets: Set<Size> = Set() }
 
+// The model stops at any target. Those need no transitions, so they don't count as explored.
 pub fn run<State: Key + Copy + Owned>(
   edit states: Graph<State>,
   transitions: fn(State) -> List<Transition<State>>,
+  is_target: fn(State) -> Bool,
   times: [Amount],
   tolerance: Amount,
   max_states: Int,
@@ -34,10 +37,15 @@ pub fn run<State: Key + Copy + Owned>(
   horizon = times.max() else return Findings { readings: [], explored_count: 0 }
   negligible = max(tolerance * negligible_fraction, F64.smallest_normal())
   var search = Search { negligible, region: Region.new(max_states) }
-  search.region.admit(graph.start)
+  if is_target(states.state(graph.start)) {
+    search.targets.add(graph.start)
+  } else {
+    search.region.admit(graph.start)
+  }
 
   loop {
-    Pass { readings, leaks } = search.sweep(edit states, transitions, times, F64.infinity())
+    Pass { readings, leaks } =
+      search.sweep(edit states, transitions, is_target, times, F64.infinity())
     is_met = readings.all(reading => reading.remainder.chance <= tolerance)
     if is_met or search.region.is_full() or leaks.is_empty() {
       return Findings { readings, explored_count: search.region.explored.size }
@@ -45,7 +53,7 @@ pub fn run<State: Key + Copy + Owned>(
 
     var bar = search.region.grow(leaks, tolerance)
     while not search.region.is_full() {
-      scouted = search.sweep(edit states, transitions, [horizon], bar).leaks
+      scouted = search.sweep(edit states, transitions, is_target, [horizon], bar).leaks
 
       // A scout's leaks run low, so it has to leave a margin.
       if scouted.sum(leak => leak.chance) <= tolerance / 2.0 { break }
@@ -59,12 +67,18 @@ fn Search.sweep<State: Key + Copy + Owned>(
   edit self,
   edit states: Graph<State>,
   transitions: fn(State) -> List<Transition<State>>,
+  is_target: fn(State) -> Bool,
   times: [Amount],
   bar: F64,
 ) -> Pass {
   var progress = Sweep.new(@negligible), readings = List.filled(times.size, Reading {})
   for at in List.filled_by(times.size, at => at).sorted_by(at => times[at]) {
     progress.advance_to(times[at], (state, chance) => {
+      if is_target(states.state(state)) {
+        @targets.add(state)
+        return :open(Row {})
+      }
+
       if chance >= bar { @region.admit(state) }
       if @region.explored.has(state) { return :open(states.row(state, transitions)) }
       :closed_until(if @region.is_full() { F64.infinity() } else { bar })
@@ -76,10 +90,14 @@ fn Search.sweep<State: Key + Copy + Owned>(
   Pass { readings, leaks: @leaks(progress) }
 }
 
+fn Search.accounts_for(self, state: Size) -> Bool {
+  @region.explored.has(state) or @targets.has(state)
+}
+
 fn Search.reading(self, progress: Sweep) -> Reading {
   var reading = Reading { remainder: progress.dropped }
   for state, tally in progress.tallies {
-    if @region.explored.has(state) {
+    if @accounts_for(state) {
       reading.tallies.push((state, tally))
     } else {
       reading.remainder.chance += tally.chance
@@ -92,7 +110,7 @@ fn Search.reading(self, progress: Sweep) -> Reading {
 
 fn Search.leaks(self, progress: Sweep) -> List<Leak> {
   progress.tallies.filter_map((state, tally) => {
-    if tally.chance == 0.0 or @region.explored.has(state) { return none }
+    if tally.chance == 0.0 or @accounts_for(state) { return none }
     Leak { state, chance: tally.chance }
   })
 }

@@ -7,22 +7,31 @@ fn remainder(findings: Findings) -> F64 { findings.readings[0].remainder.chance 
 
 test "an endless model is explored only as far as the tolerance needs" {
   var states = Graph<Int>.new(0)
-  loose = run(edit states, queue, [20.0], 1e-3, 1000)
-  tight = run(edit states, queue, [20.0], 1e-12, 1000)
+  loose = run(edit states, queue, _ => false, [20.0], 1e-3, 1000)
+  tight = run(edit states, queue, _ => false, [20.0], 1e-12, 1000)
   expect remainder(loose) <= 1e-3 and remainder(tight) <= 1e-12
   expect loose.explored_count < tight.explored_count
 
   // A tenth fewer states wouldn't have done.
-  expect remainder(run(edit states, queue, [20.0], 1e-12, tight.explored_count * 9 / 10)) > 1e-12
+  expect remainder(
+    run(edit states, queue, _ => false, [20.0], 1e-12, tight.explored_count * 9 / 10)
+  ) > 1e-12
 }
 
 test "no state is requested twice, in one question or in several" {
   var states = Graph<Int>.new(0), requests = Map<Int, Int>(), most_explored = 0
   for time in [5.0, 50.0, 1.0] {
-    findings = run(edit states, length => {
-      requests.increment(length)
-      queue(length)
-    }, [time, time / 2.0], 1e-9, 1000)
+    findings = run(
+      edit states,
+      length => {
+        requests.increment(length)
+        queue(length)
+      },
+      _ => false,
+      [time, time / 2.0],
+      1e-9,
+      1000,
+    )
 
     most_explored = max(most_explored, findings.explored_count)
   }
@@ -34,10 +43,17 @@ test "no state is requested twice, in one question or in several" {
 test "no more states are requested than the limit allows" {
   var states = Graph<Int>.new(0), requests = 0
   limit = each(1..12)
-  findings = run(edit states, length => {
-    requests += 1
-    queue(length)
-  }, [20.0], 1e-9, limit)
+  findings = run(
+    edit states,
+    length => {
+      requests += 1
+      queue(length)
+    },
+    _ => false,
+    [20.0],
+    1e-9,
+    limit,
+  )
 
   expect requests == limit and findings.explored_count == limit
   expect remainder(findings) > 1e-9
@@ -51,22 +67,47 @@ fn line_with_doors(state: Int) -> List<Transition<Int>> {
 
 test "a tight limit is spent on the likely path, and not on the nearest states" {
   var states = Graph<Int>.new(0)
-  findings = run(edit states, line_with_doors, [1000.0], 1e-9, 201)
+  findings = run(edit states, line_with_doors, _ => false, [1000.0], 1e-9, 201)
   expect remainder(findings).is_near(1.0 - (1.0 + 1e-4).powi(-200), 1e-12)
 }
 
 test "a fast state that's too unlikely to matter isn't explored" {
   var states = Graph<Int>.new(0)
-  findings = run(edit states, state => {
-    if state == -1 { return [Transition { to: 0, rate: 1e18 }] }
-    queue(state) + [Transition { to: -1, rate: 1e-15 }]
-  }, [10.0], 1e-9, 1000)
+  findings = run(
+    edit states,
+    state => {
+      if state == -1 { return [Transition { to: 0, rate: 1e18 }] }
+      queue(state) + [Transition { to: -1, rate: 1e-15 }]
+    },
+    _ => false,
+    [10.0],
+    1e-9,
+    1000,
+  )
 
   expect 1e-15 < remainder(findings) <= 1e-9
 }
 
 test "a tolerance that's too small for an F64 to meet still ends the search" {
   var states = Graph<Int>.new(0)
-  findings = run(edit states, queue, [1.0], 5e-324, 1000)
+  findings = run(edit states, queue, _ => false, [1.0], 5e-324, 1000)
   expect remainder(findings) < 1e-300 and findings.explored_count < 1000
+}
+
+test "targets and the states behind them are never requested, and take no room" {
+  var states = Graph<Int>.new(0), requested = List<Int>()
+  findings = run(
+    edit states,
+    length => {
+      requested.push(length)
+      queue(length)
+    },
+    length => length >= 3,
+    [20.0],
+    1e-9,
+    3,
+  )
+
+  expect requested == [0, 1, 2]
+  expect remainder(findings) < 1e-20
 }
