@@ -1,0 +1,132 @@
+// Compares the package with a plain model on small generated chains. The plain model knows every
+// state, and solves the chain by a matrix exponential, with no uniformization.
+
+import state_chances { Bounds, Limits, Model, Snapshot, Transition }
+
+const state_count = 6
+const rates = [0.0, 1e-7, 0.01, 0.5, 1.0, 3.0, 40.0]
+const times = [4.0, 0.0, 0.03, 60.0, 1.0]
+const tolerances = [0.3, 1e-3, 1e-12]
+
+// The plain model's own rounding is most of this.
+const rounding = 1e-10
+
+type State = Int where 0 <= it < state_count
+type RateChoice = Int where 0 <= it < 7
+type ToleranceChoice = Int where 0 <= it < 3
+data Arrow { from: State, to: State, rate: RateChoice }
+
+// A ring makes sure that there's somewhere to go, however few the arrows.
+data Chain { ring_rate: RateChoice, arrows: List<Arrow> }
+
+fn transitions(state: Int, chain: Chain) -> List<Transition<Int>> {
+  var found = List<Transition<Int>>()
+  found.push(Transition { to: (state + 1) % state_count, rate: rates[chain.ring_rate] })
+  for arrow in chain.arrows {
+    if arrow.from == state {
+      found.push(Transition { to: arrow.to, rate: rates[arrow.rate] })
+    }
+  }
+
+  found
+}
+
+type Matrix = List<List<F64>>
+
+fn matrix(entry: fn(Int, Int) -> F64) -> Matrix {
+  List.filled_by(state_count, i => List.filled_by(state_count, j => entry(i, j)))
+}
+
+fn product(a: Matrix, b: Matrix) -> Matrix {
+  matrix((i, j) => List.filled_by(state_count, k => a[i][k] * b[k][j]).sum())
+}
+
+data Truth { chances: List<F64>, times: List<F64> }
+
+// Takes a Taylor series over a short time, and doubles that time until it's long enough.
+fn solve(chain: Chain, target: Int?, time: F64) -> Truth {
+  var generator = matrix((_, _) => 0.0), total_rate = 0.0
+  for from in 0..state_count {
+    if from == target { continue }
+    for way in transitions(from, chain) {
+      if way.to == from { continue }
+      generator[from][way.to] += way.rate
+      generator[from][from] -= way.rate
+      total_rate += way.rate
+    }
+  }
+
+  var span = time, doublings = 0
+  while span * total_rate > 0.25 {
+    span /= 2.0
+    doublings += 1
+  }
+
+  var term = matrix((i, j) => if i == j { 1.0 } else { 0.0 })
+  var chances = matrix((_, _) => 0.0), spent = matrix((_, _) => 0.0)
+  for n in 1..=16 {
+    chances = matrix((i, j) => chances[i][j] + term[i][j])
+    spent = matrix((i, j) => spent[i][j] + term[i][j] * span / F64(n))
+    raised = product(term, generator)
+    term = matrix((i, j) => raised[i][j] * span / F64(n))
+  }
+
+  for _ in 0..doublings {
+    later = product(chances, spent)
+    spent = matrix((i, j) => spent[i][j] + later[i][j])
+    chances = product(chances, chances)
+  }
+
+  Truth { chances: chances[0], times: spent[0] }
+}
+
+fn holds(bounds: Bounds, truth: F64, scale: F64) -> Bool {
+  bounds.low - rounding * scale <= truth <= bounds.high + rounding * scale
+}
+
+fn check(snapshot: Snapshot<Int>, truth: Truth, limits: Limits) {
+  for state in 0..state_count {
+    expect holds(snapshot.chance(other => other == state), truth.chances[state], 1.0)
+    expect holds(snapshot.time_in(other => other == state), truth.times[state], snapshot.time)
+  }
+
+  expect snapshot.visits.all(visit => visit.chance >= 0.0 and visit.time >= 0.0)
+  expect snapshot.remainder >= 0.0 and snapshot.remainder_time >= 0.0
+  expect (snapshot.visits.sum(visit => visit.chance) + snapshot.remainder).is_near(1.0, 1e-15)
+  expect (snapshot.visits.sum(visit => visit.time) + snapshot.remainder_time).is_near(
+    snapshot.time,
+    snapshot.time * 1e-11,
+  )
+
+  expect snapshot.meets_tolerance == (snapshot.remainder <= limits.tolerance)
+  expect snapshot.explored_count <= limits.max_states
+  expect snapshot.meets_tolerance or snapshot.explored_count == limits.max_states
+}
+
+test "chances and times agree with the plain model" (
+  chain: Chain,
+  tolerance: ToleranceChoice,
+  spare_states: State,
+) {
+  limits = Limits { tolerance: tolerances[tolerance], max_states: 1 + spare_states }
+  var model = Model<Int>.new(0, transitions(_, chain))
+  for at, snapshot in model.at(times, limits) {
+    check(snapshot, solve(chain, none, times[at]), limits)
+  }
+}
+
+test "first arrivals agree with the plain model" (
+  chain: Chain,
+  target: State,
+  tolerance: ToleranceChoice,
+  spare_states: State,
+) {
+  limits = Limits { tolerance: tolerances[tolerance], max_states: 1 + spare_states }
+  var model = Model<Int>.new(0, transitions(_, chain))
+  for at, arrival in model.first_arrival(times, state => state == target, limits) {
+    truth = solve(chain, target, times[at])
+    check(arrival.stopped, truth, limits)
+    expect holds(arrival.chance, truth.chances[target], 1.0)
+    expect holds(arrival.wait, times[at] - truth.times[target], times[at])
+  }
+}
