@@ -20,9 +20,11 @@ pub type Amount = amounts.Amount
 pub type Transition<State: Owned> = graph.Transition<State>
 
 // The rate is negative or isn't finite, or it takes its state's total rate beyond an F64.
-pub data BadRate<State: Owned> { from: State, to: State, rate: F64 }
+// `Model.last_refused` gives the states. They aren't here because a function that asks two models
+// couldn't pass on a failure that's generic in both their types of state.
+pub data BadRate { rate: F64 }
 
-pub BadRate<State: Owned> is Shown {
+pub BadRate is Shown {
   fn text(self) -> Text {
     "rates have to be 0 or more, with a finite total, but a transition has the rate {@rate}"
   }
@@ -56,6 +58,7 @@ pub BadQuestion is Shown {
 pub type Model<State: Key + Copy + Owned> {
   states: Graph<State>,
   transitions: fn(State) -> List<Transition<State>>,
+  refused: (Size, Size)? = none,
 }
 
 // `transitions` is a named function, which may have some arguments filled in, as in
@@ -69,7 +72,7 @@ pub fn Model.new(
 
 // Returns a snapshot for each of the times, which may be in any order.
 pub fn Model.at(edit self, times: [F64], limits: Limits = Limits {}) -> List<Snapshot<State>>
-    fails BadQuestion | BadRate<State> | TooStiff {
+    fails BadQuestion | BadRate | TooStiff {
   @snapshots(times, _ => false, limits)
 }
 
@@ -80,7 +83,7 @@ pub fn Model.first_arrival(
   times: [F64],
   is_target: fn(State) -> Bool,
   limits: Limits = Limits {},
-) -> List<Arrival<State>> fails BadQuestion | BadRate<State> | TooStiff {
+) -> List<Arrival<State>> fails BadQuestion | BadRate | TooStiff {
   var arrivals = List<Arrival<State>>()
   for stopped in take @snapshots(times, is_target, limits) {
     chance = stopped.chance(is_target)
@@ -89,6 +92,12 @@ pub fn Model.first_arrival(
   }
 
   arrivals
+}
+
+// Returns the states that the latest `BadRate`'s transition leads from and to.
+pub fn Model.last_refused(self) -> (State, State)? {
+  (from, to) = try @refused
+  (@states.state(from), @states.state(to))
 }
 
 // Returns snapshots of the model as it would be if it never left a target.
@@ -107,7 +116,8 @@ fn Model.snapshots(
     limits.tolerance,
     limits.max_states,
   ) catch BadEdge { from, to, rate } {
-    fail BadRate<State> { from: @states.state(from), to: @states.state(to), rate }
+    @refused = (from, to)
+    fail BadRate { rate }
   }
 
   List.filled_by(times.size, at => {
@@ -193,22 +203,21 @@ pub data Reward { counted: F64, missing_time: Amount }
 
 // Returns the expected reward from time zero until this time. `rate_of` gives what a state earns
 // for each unit of time, which is negative for a cost.
-pub fn Snapshot.reward<State: Copy + Owned>(self, rate_of: fn(State) -> F64) -> Reward
-    fails BadReward<State> {
+pub fn Snapshot.reward(self, rate_of: fn(State) -> F64) -> Reward fails BadReward {
   var total = ExactSum.new()
-  for visit in @visits {
+  for position, visit in @visits {
     rate = rate_of(visit.state)
-    if not rate.is_finite() { fail BadReward<State> { state: visit.state, rate } }
+    if not rate.is_finite() { fail BadReward { position, rate } }
     total.add_product(rate, visit.time)
   }
 
   Reward { counted: total.value(), missing_time: @remainder_time }
 }
 
-// A state's reward rate isn't finite.
-pub data BadReward<State: Owned> { state: State, rate: F64 }
+// The reward's rate isn't finite for the state at this position in the snapshot's visits.
+pub data BadReward { position: Size, rate: F64 }
 
-pub BadReward<State: Owned> is Shown {
+pub BadReward is Shown {
   fn text(self) -> Text { "a reward's rate has to be finite, but one is {@rate}" }
 }
 

@@ -93,8 +93,12 @@ test "a question that makes no sense is refused" {
 }
 
 test "a bad rate is refused each time that it's reached" {
-  var model = Model<Int>.new(0, counter(_, -2.0))
-  for _ in 0..2 { expect model.at([1.0]) fails BadRate { from: 0, to: 1, .. } }
+  var model = Model<Int>.new(7, counter(_, -2.0))
+  expect model.last_refused() is none
+  for _ in 0..2 {
+    expect model.at([1.0]) fails BadRate { .. }
+    expect model.last_refused() == (7, 8)
+  }
 }
 
 test "the time in a condition counts from time zero" {
@@ -128,7 +132,9 @@ test "a reward may be as unbounded as the states" {
 
 test "a reward's rate has to be finite" {
   var model = Model<Int>.new(0, counter(_, 3.0))
-  expect model.at([1.0])[0].reward(count => 1.0 / F64(count - 2)) fails BadReward { state: 2, .. }
+  snapshot = model.at([1.0])[0]
+  expect snapshot.reward(count => 1.0 / F64(count - 2)) fails BadReward { position: 2, .. }
+  expect snapshot.visits[2].state == 2
 }
 
 test "an arrival counts even if the target has been left since" {
@@ -174,4 +180,13 @@ test "a rare arrival keeps its digits, given a tolerance that's smaller still" {
   chance = model.first_arrival([1.0], count => count == 30, Limits { tolerance: 1e-45 })[0].chance
   truth = List.filled_by(40, extra => poisson_chance(1.0, 30 + extra)).sum()
   expect (chance.low / truth).is_near(1.0, 1e-11) and (chance.high / truth).is_near(1.0, 1e-11)
+}
+
+fn ask_two_models() -> F64 {
+  var first = Model<Machine>.new(:up, machine), second = Model<Int>.new(0, counter(_, 1.0))
+  first.at([1.0])[0].reward(_ => 1.0).counted + second.at([2.0])[0].reward(_ => 1.0).counted
+}
+
+test "one function can pass on the failures of models with different types of state" {
+  expect ask_two_models().is_near(3.0, 1e-8)
 }
