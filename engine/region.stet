@@ -13,11 +13,11 @@ pub data Leak { state: Size, chance: Amount }
 pub type Region {
   pub readonly max_states: Int,
   pub readonly explored: Set<Size> = Set(),
-  // The last round's factor, and how many states there were before it.
   last_round: Round? = none,
 }
 
-type Round { factor: F64, size_before: Size }
+// A round's bar, the factor that it was lowered by, and how many states there were before it.
+type Round { bar: F64, factor: F64, size_before: Size }
 
 pub fn Region.new(max_states: Int) -> Region {
   require max_states >= 1
@@ -38,13 +38,16 @@ pub fn Region.grow(edit self, leaks: [Leak], tolerance: F64) -> F64 {
   require not leaks.is_empty()
 
   ranked = leaks.sorted_by(leak => -leak.chance)
-  greatest = ranked[0].chance
   factor = @next_factor()
-  @last_round = Round { factor, size_before: @explored.size }
 
-  // Leaks that are all below this would use only a quarter of the tolerance between them.
-  harmless = tolerance / (4.0 * F64(leaks.size))
-  bar = min(max(greatest / factor, harmless), greatest)
+  // A leak can end up above the last bar, if it passed it too late to be seen. The bar still has to
+  // fall, or each round might add only that one state.
+  greatest = min(ranked[0].chance, @last_round?.bar else 1.0)
+
+  // Leaks that are all below this would use only an eighth of the tolerance between them.
+  harmless = tolerance / (8.0 * F64(leaks.size))
+  bar = min(max(greatest / factor, harmless), greatest / least_factor)
+  @last_round = Round { bar, factor, size_before: @explored.size }
   for leak in ranked {
     if leak.chance >= bar { @admit(leak.state) }
   }
@@ -53,11 +56,13 @@ pub fn Region.grow(edit self, leaks: [Leak], tolerance: F64) -> F64 {
 }
 
 // Within a round, states are explored in the order that they pass the bar, whatever their leaks
-// come to. So a round shouldn't be bold enough to use up the room. This aims halfway to the limit,
-// on a log scale, supposing that growth answers to the factor as it did in the last round.
+// come to. So a round shouldn't run out of room long before its end. This aims halfway to the limit
+// on a log scale, or at the limit once that's near, supposing that growth answers to the factor as
+// it did in the last round.
 fn Region.next_factor(self) -> F64 {
   size = F64(@explored.size)
-  wanted_growth = (F64(@max_states) / size).sqrt()
+  room = F64(@max_states) / size
+  wanted_growth = max(room.sqrt(), min(room, 2.0))
   factor = match @last_round {
     some(last) if last.size_before < @explored.size => {
       last.factor.pow(wanted_growth.ln() / (size / F64(last.size_before)).ln())

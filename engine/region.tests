@@ -42,3 +42,12 @@ test "a round is bolder after one that added little, and more careful after one 
   for state in 2..50 { region.admit(state) }
   expect region.next_factor() == least_factor
 }
+
+test "the bar falls in every round, even if the leak stays just above the tolerance" {
+  var region = region_of_start(1_000_000), last_bar = 1.0
+  for state in 1..10 {
+    bar = region.grow([Leak { state, chance: 1.1e-9 }], 1e-9)
+    expect bar <= last_bar / 2.0
+    last_bar = bar
+  }
+}
