@@ -13,6 +13,9 @@ import ./sweep { Sweep }
 // would take years.
 const negligible_fraction = 1e-18
 
+// A scout's leaks tend to run a tenth low, so it has to get below this fraction of the tolerance.
+const scouting_margin = 0.8
+
 // The tallies of the explored states and the targets at one time, and the tally of all the rest.
 pub data Reading { tallies: List<(Size, Tally)> = [], remainder: Tally = Tally {} }
 
@@ -54,9 +57,7 @@ pub fn run<State: Key + Copy + Owned>(
     var bar = search.region.grow(leaks, tolerance)
     while not search.region.is_full() {
       scouted = search.sweep(edit states, transitions, is_target, [horizon], bar).leaks
-
-      // A scout's leaks run low, so it has to leave a margin.
-      if scouted.sum(leak => leak.chance) <= tolerance / 2.0 { break }
+      if scouted.sum(leak => leak.chance) <= tolerance * scouting_margin { break }
       bar = search.region.grow(scouted, tolerance)
     }
   }
