@@ -107,6 +107,14 @@ fn Model.snapshots(
   is_target: fn(State) -> Bool,
   limits: Limits,
 ) -> List<Snapshot<State>> {
+  claim (fails BadQuestion) == not makes_sense(times, limits)
+  claim if succeeds { result.size == times.size }
+  claim if succeeds {
+    every at, snapshot in result {
+      snapshot.time == times[at] and snapshot.explored_count <= limits.max_states
+    }
+  }
+
   checked_times = check_question(times, limits)
   findings = search.run(
     edit @states,
@@ -135,7 +143,18 @@ fn Model.snapshots(
   })
 }
 
+spec fn makes_sense(times: [F64], limits: Limits) -> Bool {
+  0.0 < limits.tolerance < 1.0
+    and limits.max_states >= 1
+    and every time in times { 0.0 <= time <= F64.max_value() }
+}
+
 fn check_question(times: [F64], limits: Limits) -> List<Amount> fails BadQuestion {
+  claim succeeds == makes_sense(times, limits)
+  claim if succeeds {
+    result.size == times.size and every at, time in result { time == times[at] }
+  }
+
   if not (0.0 < limits.tolerance < 1.0) { fail :tolerance(limits.tolerance) }
   if limits.max_states < 1 { fail :max_states(limits.max_states) }
 

@@ -35,8 +35,24 @@ pub fn Graph.state(self, number: Size) -> read State { @listings.key_at(number) 
 // Returns a state's row, and requests its transitions if this is the first time.
 pub fn Graph.row(edit self, number: Size, transitions: fn(State) -> List<Transition<State>>) -> Row
     fails BadEdge {
+  require number < @listings.size
+
+  // No state is requested twice: a request is only for a state that isn't marked as requested, it
+  // marks that state, and no mark is ever lost.
+  claim request.calls.size <= 1
+  claim before request<State>(state, _) {
+    state == (old self).state(number) and not (old self).was_requested(number)
+  }
+
+  claim @was_requested(number)
+  claim every other in 0..old @listings.size {
+    other < @listings.size
+      and @state(other) == (old self).state(other)
+      and (not (old self).was_requested(other) or @was_requested(other))
+  }
+
   if @listings.value_at(number) is :not_requested {
-    listing = @listing_of(number, transitions(@state(number)))
+    listing = @listing_of(number, request(@state(number), transitions))
     @listings.value_at(number) = listing
   }
 
@@ -47,7 +63,24 @@ pub fn Graph.row(edit self, number: Size, transitions: fn(State) -> List<Transit
   }
 }
 
+spec fn Graph.was_requested(self, number: Int) -> Bool {
+  0 <= number < @listings.size and @listings.value_at(number) is not :not_requested
+}
+
+// The user's function is only called from here, so that claims can count its calls.
+fn request<State: Owned>(
+  state: State,
+  transitions: fn(State) -> List<Transition<State>>,
+) -> List<Transition<State>> {
+  transitions(state)
+}
+
 fn Graph.listing_of(edit self, from: Size, transitions: [Transition<State>]) -> Listing {
+  claim result is not :not_requested
+  claim if result is :listed(_) {
+    every transition in transitions { transition.rate >= 0.0 and transition.rate.is_finite() }
+  }
+
   var row = Row {}
   for Transition { to, rate } in transitions {
     // Neither of these changes any chance, and a loop's rate would only speed up the clock.

@@ -15,12 +15,16 @@ pub type Region {
   pub readonly explored: Set<Size> = Set(),
   last_round: Round? = none,
 }
+  claim @explored.size <= @max_states
+  claim every pub method { @max_states == old @max_states }
 
 // A round's bar, the factor that it was lowered by, and how many states there were before it.
 type Round { bar: F64, factor: F64, size_before: Size }
 
 pub fn Region.new(max_states: Int) -> Region {
   require max_states >= 1
+
+  claim result.max_states == max_states
 
   Region { max_states }
 }

@@ -37,6 +37,9 @@ pub fn run<State: Key + Copy + Owned>(
   tolerance: Amount,
   max_states: Int,
 ) -> Findings {
+  claim if succeeds { result.explored_count <= max(max_states, 0) }
+  claim if succeeds { result.readings.size == times.size }
+
   horizon = times.max() else return Findings { readings: [], explored_count: 0 }
   negligible = max(tolerance * negligible_fraction, F64.smallest_normal())
   var search = Search { negligible, region: Region.new(max_states) }
@@ -72,6 +75,9 @@ fn Search.sweep<State: Key + Copy + Owned>(
   times: [Amount],
   bar: F64,
 ) -> Pass {
+  claim @region.max_states == old @region.max_states
+  claim if succeeds { result.readings.size == times.size }
+
   var progress = Sweep.new(@negligible), readings = List.filled(times.size, Reading {})
   for at in List.filled_by(times.size, at => at).sorted_by(at => times[at]) {
     progress.advance_to(times[at], (state, chance) => {
