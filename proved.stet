@@ -1,8 +1,26 @@
 // A generic function is only proved for the types and the functions that it's given, so this gives
 // them some. The package's users can't import it.
 
-import ./engine/graph { Graph, Row, Transition }
+import ./engine/graph { Graph, Row }
+import ./state_chances { Arrival, Bounds, Limits, Model, Snapshot, Transition }
 
 pub fn row_of(edit states: Graph<Int>, number: Size, listed: List<Transition<Int>>) -> Row {
   states.row(number, _ => listed)
+}
+
+pub fn at(edit model: Model<Int>, times: [F64], limits: Limits) -> List<Snapshot<Int>> {
+  model.at(times, limits)
+}
+
+pub fn first_arrival(
+  edit model: Model<Int>,
+  times: [F64],
+  targets: Set<Int>,
+  limits: Limits,
+) -> List<Arrival<Int>> {
+  model.first_arrival(times, state => targets.has(state), limits)
+}
+
+pub fn chance(snapshot: Snapshot<Int>, states: Set<Int>) -> Bounds {
+  snapshot.chance(state => states.has(state))
 }

@@ -73,6 +73,12 @@ pub fn Model.new(
 // Returns a snapshot for each of the times, which may be in any order.
 pub fn Model.at(edit self, times: [F64], limits: Limits = Limits {}) -> List<Snapshot<State>>
     fails BadQuestion | BadRate | TooStiff {
+  claim (fails BadQuestion) == not makes_sense(times, limits)
+  claim if succeeds { result.size == times.size }
+  claim if succeeds {
+    every at, snapshot in result { answers(snapshot, times[at], limits) }
+  }
+
   @snapshots(times, _ => false, limits)
 }
 
@@ -84,6 +90,12 @@ pub fn Model.first_arrival(
   is_target: fn(State) -> Bool,
   limits: Limits = Limits {},
 ) -> List<Arrival<State>> fails BadQuestion | BadRate | TooStiff {
+  claim (fails BadQuestion) == not makes_sense(times, limits)
+  claim if succeeds { result.size == times.size }
+  claim if succeeds {
+    every at, arrival in result { answers(arrival.stopped, times[at], limits) }
+  }
+
   var arrivals = List<Arrival<State>>()
   for stopped in take @snapshots(times, is_target, limits) {
     chance = stopped.chance(is_target)
@@ -110,9 +122,7 @@ fn Model.snapshots(
   claim (fails BadQuestion) == not makes_sense(times, limits)
   claim if succeeds { result.size == times.size }
   claim if succeeds {
-    every at, snapshot in result {
-      snapshot.time == times[at] and snapshot.explored_count <= limits.max_states
-    }
+    every at, snapshot in result { answers(snapshot, times[at], limits) }
   }
 
   checked_times = check_question(times, limits)
@@ -141,6 +151,12 @@ fn Model.snapshots(
       explored_count: findings.explored_count,
     }
   })
+}
+
+spec fn answers<State: Owned>(snapshot: Snapshot<State>, time: F64, limits: Limits) -> Bool {
+  snapshot.time == time
+    and snapshot.explored_count <= limits.max_states
+    and snapshot.meets_tolerance == (snapshot.remainder <= limits.tolerance)
 }
 
 spec fn makes_sense(times: [F64], limits: Limits) -> Bool {
@@ -206,6 +222,8 @@ pub Bounds is Shown {
 
 // Returns the chance that the condition holds at this time.
 pub fn Snapshot.chance(self, condition: fn(State) -> Bool) -> Bounds {
+  claim not (result.low > result.high or result.high > 1.0)
+
   counted = exact_sum(@visits.map(visit => if condition(visit.state) { visit.chance } else { 0.0 }))
   bounds(counted, @remainder, 1.0)
 }
