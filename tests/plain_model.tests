@@ -8,7 +8,7 @@ const rates = [0.0, 1e-7, 0.01, 0.5, 1.0, 3.0, 40.0]
 const times = [4.0, 0.0, 0.03, 60.0, 1.0]
 const tolerances = [0.3, 1e-3, 1e-12]
 
-// The plain model's own rounding is most of this.
+// This allows for the rounding of a million steps.
 const rounding = 1e-10
 
 type State = Int where 0 <= it < state_count
@@ -74,7 +74,10 @@ fn solve(chain: Chain, target: Int?, time: F64) -> Truth {
   for _ in 0..doublings {
     later = product(chances, spent)
     spent = matrix((i, j) => spent[i][j] + later[i][j])
-    chances = product(chances, chances)
+
+    // Each squaring would otherwise double the rounding error in a row's total.
+    squared = product(chances, chances)
+    chances = matrix((i, j) => squared[i][j] / squared[i].sum())
   }
 
   Truth { chances: chances[0], times: spent[0] }
@@ -129,4 +132,9 @@ test "first arrivals agree with the plain model" (
     expect holds(arrival.chance, truth.chances[target], 1.0)
     expect holds(arrival.wait, times[at] - truth.times[target], times[at])
   }
+}
+
+test "the plain model keeps its accuracy beside a fast state" {
+  chain = Chain { ring_rate: 1, arrows: List.filled(224, Arrow { from: 1, to: 2, rate: 6 }) }
+  expect solve(chain, none, 60.0).chances[0].is_near((-60.0 * 1e-7).exp(), 1e-14)
 }
