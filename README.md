@@ -1,3 +1,91 @@
 # state_chances
-A Stet package that computes how the chances of a continuous-time Markov model's states change over
-time. SPEC.md describes it.
+What's the chance that a queue overflows, or that both backups are down, within the next eight
+hours? This Stet package answers such questions about a continuous-time Markov model. You give it a
+starting state and a function that lists a state's transitions. There may be endlessly many states:
+it explores only the likely ones, and tells you how much probability that left out.
+
+Add it to a project with `stet add PATH/TO/THIS/FOLDER local/state_chances`.
+
+```stet
+import local/state_chances { Model, Transition }
+
+// Jobs arrive at 9 an hour, and are served at 10 an hour.
+fn queue(jobs: Int) -> List<Transition<Int>> {
+  [
+    Transition { to: jobs + 1, rate: 9.0 },
+    Transition { to: jobs - 1, rate: if jobs > 0 { 10.0 } else { 0.0 } },
+  ]
+}
+
+fn main() {
+  var model = Model<Int>.new(0, queue)
+  shift = model.at([8.0])[0]
+  Console.print(shift.chance(jobs => jobs > 20).low.to_fixed(4))  // 0.0253 to be over 20 at the end
+  Console.print(shift.time_in(jobs => jobs == 0).low.to_fixed(4))  // 1.4020 idle hours
+  Console.print(shift.reward(jobs => F64(jobs)).counted.to_fixed(4))  // 34.7613 job-hours
+
+  overflow = model.first_arrival([8.0], jobs => jobs > 20)[0]
+  Console.print(overflow.chance.low.to_fixed(4))  // 0.0606 to be over 20 at some point
+}
+```
+demo/main.stet is a longer example, with a record as its state.
+
+## Calls
+| Call | What it gives |
+|-|-|
+| `Model.new(start, transitions)` | A model. A state is any value that can be a Map's key. `transitions` is a named function, which may have some arguments filled in, as in `queue(_, settings)`. |
+| `model.at(times)` | A `Snapshot` for each time. Asking for several at once shares the work. |
+| `snapshot.chance(condition)` | The chance that the condition holds at that time. |
+| `snapshot.time_in(condition)` | The expected time for which it has held since time zero. |
+| `snapshot.reward(rate_of)` | The expected reward since time zero, as `counted`, with the `missing_time` that it leaves out. For a reward on each use of a transition, add its amount times its rate to the state's. |
+| `snapshot.visits` | Each explored state's chance and expected time. |
+| `model.first_arrival(times, is_target)` | An `Arrival` for each time: the `chance` of having reached a target, the expected `wait` up to that time, and a `stopped` snapshot that says which target came first. |
+
+A chance or a time comes as `Bounds { low, high }`, and the true value lies between them. For a
+chance, the gap is the snapshot's `remainder`, which is the probability that was left out.
+
+Both questions take `Limits { tolerance: 1e-9, max_states: 1_000_000 }` as a last argument, and
+those are the defaults. **Reaching `max_states` isn't a failure:** the bounds are just wider, and the
+snapshot's `meets_tolerance` is false. For a rare event, set the tolerance well below its chance.
+
+A question fails with `BadQuestion` if a time or a limit makes no sense, and with `BadRate` if a rate
+is negative or isn't finite, in which case `model.last_refused()` gives the two states. `TooStiff`
+means that a step would be lost in the rounding of the time. A reward fails with `BadReward` if its
+rate isn't finite.
+
+## Cost and rounding
+The method is uniformization, which takes about one step for each jump that the fastest likely state
+would make in the time asked for. **Nothing limits the number of steps,** so don't model an instant
+change as a huge rate. A model that comes to rest can be asked about any time, however far off.
+
+Each step visits the states that hold probability, and can add about 1e-16 of rounding to a chance,
+which the bounds don't include. Each snapshot keeps its own list of states. These times are from
+bench/main.stet, on one core:
+
+| Model | States | Time |
+|-|-:|-:|
+| Four machines over ten years, in 10 million steps | 4 | 1.5 s |
+| A walk in three dimensions, at 200 times | 41,000 | 6 s, in 520 MB |
+| The same walk, at one later time | 500,000 | 12 s, in 240 MB |
+| A count of 100,000 arrivals | 102,000 | 17 s |
+| The walk, later still, stopped by the state limit | 1,000,000 | 80 s, in 450 MB |
+
+## What's proved, checked and tested
+**Proved,** for the few types of state that this project uses, and for calls that return:
+- A question fails with `BadQuestion` exactly when a time or a limit is out of range. If it succeeds,
+  there's one answer for each time, labeled with that time.
+- The explored set never exceeds `max_states`, and `meets_tolerance` is true exactly when the
+  remainder is within the tolerance. That only explored states are requested is only tested.
+- The store of transitions requests a state only if it hasn't before, and never forgets that it has.
+  Its check never passes a list that has a negative, infinite or NaN rate. That the rest of the package
+  always goes through that store is only tested.
+- The bounds from `snapshot.chance` are never out of order or above one.
+
+**Checked as it runs,** with a panic if a bug ever broke them:
+- No chance, time or remainder is negative.
+- Every few thousand steps, the chances and the remainder add up to within 1e-6 of one. They're then
+  rescaled, so that rounding can't build up in the total.
+
+**Only tested:** that the numbers are right and the bounds hold the truth, against textbook formulas
+and against a matrix exponential on generated chains; that the tolerance is met unless the state
+limit is; and that the greatest leaks are explored first.
