@@ -60,6 +60,8 @@ pub type Model<State: Key + Copy + Owned> {
   transitions: fn(State) -> List<Transition<State>>,
   refused: (Size, Size)? = none,
 }
+  // This covers a method that's added later, too.
+  claim every method { @states.remembers(old @states) }
 
 // `transitions` is a named function, which may have some arguments filled in, as in
 // `queue(_, settings)`. A state with no transitions is never left.
@@ -79,6 +81,10 @@ pub fn Model.at(edit self, times: [F64], limits: Limits = Limits {}) -> List<Sna
     every at, snapshot in result { answers(snapshot, times[at], limits) }
   }
 
+  // No state is requested twice, in this question or in any other, even if one of them fails.
+  claim before graph.request<State>(state, _) { graph.is_first_request(state, old @states) }
+  claim @states.records_requests_since(old @states)
+
   @snapshots(times, _ => false, limits)
 }
 
@@ -95,6 +101,9 @@ pub fn Model.first_arrival(
   claim if succeeds {
     every at, arrival in result { answers(arrival.stopped, times[at], limits) }
   }
+
+  claim before graph.request<State>(state, _) { graph.is_first_request(state, old @states) }
+  claim @states.records_requests_since(old @states)
 
   var arrivals = List<Arrival<State>>()
   for stopped in take @snapshots(times, is_target, limits) {
@@ -124,6 +133,9 @@ fn Model.snapshots(
   claim if succeeds {
     every at, snapshot in result { answers(snapshot, times[at], limits) }
   }
+
+  claim before graph.request<State>(state, _) { graph.is_first_request(state, old @states) }
+  claim @states.records_requests_since(old @states)
 
   checked_times = check_question(times, limits)
   findings = search.run(

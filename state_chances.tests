@@ -190,3 +190,40 @@ fn ask_two_models() -> F64 {
 test "one function can pass on the failures of models with different types of state" {
   expect ask_two_models().is_near(3.0, 1e-8)
 }
+
+// A queue whose state 9 has a bad rate. A stored function can't count its calls, so it's told
+// which states it has been asked about already.
+fn queue_asked_once(length: Int, asked: Set<Int>) -> List<Transition<Int>> {
+  if asked.has(length) { panic("a state was requested twice") }
+  if length == 9 { counter(length, -1.0) } else { crowd(length, 4.0) }
+}
+
+type QueueLength = Int where 0 <= it <= 11
+data Question { time: QueueLength, spare_states: QueueLength, target: QueueLength? }
+
+fn Model.ask(edit self, question: Question, is_target: fn(State) -> Bool) -> Snapshot<State> {
+  times = [F64(question.time) / 4.0]
+  limits = Limits { max_states: 1 + question.spare_states }
+  if question.target is none { return @at(times, limits)[0] }
+  @first_arrival(times, is_target, limits)[0].stopped
+}
+
+test "a model requests no state twice, whatever it's asked or refuses" (questions: List<Question>) {
+  var asked = Set<Int>(), model = Model<Int>.new(0, queue_asked_once(_, Set()))
+  for question in questions {
+    model.transitions = queue_asked_once(_, asked)
+    snapshot = model.ask(question, length => length == question.target) catch BadRate { .. } {
+      expect model.last_refused() == (9, 10)
+      asked.extend(List.filled_by(10, length => length))
+      continue
+    }
+
+    // Time zero needs no transitions, and nor does a target.
+    for visit in snapshot.visits {
+      if snapshot.time > 0.0 and visit.state != question.target { asked.add(visit.state) }
+    }
+
+    var fresh = Model<Int>.new(0, queue_asked_once(_, Set()))
+    expect snapshot == fresh.ask(question, length => length == question.target)
+  }
+}

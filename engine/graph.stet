@@ -37,23 +37,28 @@ pub fn Graph.row(edit self, number: Size, transitions: fn(State) -> List<Transit
     fails BadEdge {
   require number < @listings.size
 
-  // No state is requested twice: a request is only for a state that isn't marked as requested, it
-  // marks that state, and no mark is ever lost.
+  // Only this state is requested, and only if it hasn't been before. It's on record afterward.
   claim request.calls.size <= 1
   claim before request<State>(state, _) {
-    state == (old self).state(number) and not (old self).was_requested(number)
+    state == (old self).state(number) and is_first_request(state, old self)
   }
 
-  claim @was_requested(number)
-  claim every other in 0..old @listings.size {
-    other < @listings.size
-      and @state(other) == (old self).state(other)
-      and (not (old self).was_requested(other) or @was_requested(other))
-  }
+  claim @was_requested(@state(number))
+  claim @records_requests_since(old self)
+  claim @remembers(old self), @keeps_numbers_of(old self)
 
   if @listings.value_at(number) is :not_requested {
     listing = @listing_of(number, request(@state(number), transitions))
+    spec unmarked = self
+    prove @state(number) == (old self).state(number)
     @listings.value_at(number) = listing
+    prove every state: State {
+      @was_requested(state) == (unmarked.was_requested(state) or state == (old self).state(number))
+    }
+
+    prove every state: State {
+      (request<State>(state, _) called) == (state == (old self).state(number))
+    }
   }
 
   match @listings.value_at(number) {
@@ -63,8 +68,35 @@ pub fn Graph.row(edit self, number: Size, transitions: fn(State) -> List<Transit
   }
 }
 
-spec fn Graph.was_requested(self, number: Int) -> Bool {
-  0 <= number < @listings.size and @listings.value_at(number) is not :not_requested
+pub spec fn Graph.was_requested(self, state: State) -> Bool {
+  @listings.get(state) is some(listing) and listing is not :not_requested
+}
+
+spec fn Graph.keeps_numbers_of(self, earlier: Graph<State>) -> Bool {
+  @listings.size >= earlier.listings.size
+    and every number in 0..earlier.listings.size { @state(number) == earlier.state(number) }
+}
+
+pub spec fn Graph.remembers(self, earlier: Graph<State>) -> Bool {
+  every state: State {
+    if earlier.was_requested(state) { @was_requested(state) }
+  }
+}
+
+// The state wasn't requested before the call that a claim is about, or so far during it. `earlier`
+// is the graph as that call found it.
+pub spec fn is_first_request<State: Key + Copy + Owned>(
+  state: State,
+  earlier: Graph<State>,
+) -> Bool {
+  not earlier.was_requested(state) and not request<State>(state, _) called
+}
+
+// No earlier request has been forgotten, and each one that this call has made is on record too.
+pub spec fn Graph.records_requests_since(self, earlier: Graph<State>) -> Bool {
+  every state: State {
+    @was_requested(state) == (earlier.was_requested(state) or request<State>(state, _) called)
+  }
 }
 
 // The user's function is only called from here, so that claims can count its calls.
@@ -77,6 +109,8 @@ fn request<State: Owned>(
 
 fn Graph.listing_of(edit self, from: Size, transitions: [Transition<State>]) -> Listing {
   claim result is not :not_requested
+  claim @keeps_numbers_of(old self)
+  claim every state: State { @was_requested(state) == (old self).was_requested(state) }
   claim if result is :listed(_) {
     every transition in transitions { transition.rate >= 0.0 and transition.rate.is_finite() }
   }

@@ -39,6 +39,9 @@ pub fn run<State: Key + Copy + Owned>(
 ) -> Findings {
   claim if succeeds { result.explored_count <= max(max_states, 0) }
   claim if succeeds { result.readings.size == times.size }
+  claim before graph.request<State>(state, _) { graph.is_first_request(state, old states) }
+  claim states.records_requests_since(old states)
+  claim states.remembers(old states)
 
   horizon = times.max() else return Findings { readings: [], explored_count: 0 }
   negligible = max(tolerance * negligible_fraction, F64.smallest_normal())
@@ -50,6 +53,8 @@ pub fn run<State: Key + Copy + Owned>(
   }
 
   loop {
+    invariant states.records_requests_since(old states)
+
     Pass { readings, leaks } =
       search.sweep(edit states, transitions, is_target, times, F64.infinity())
     is_met = readings.all(reading => reading.remainder.chance <= tolerance)
@@ -59,6 +64,8 @@ pub fn run<State: Key + Copy + Owned>(
 
     var bar = search.region.grow(leaks, tolerance)
     while not search.region.is_full() {
+      invariant states.records_requests_since(old states)
+
       scouted = search.sweep(edit states, transitions, is_target, [horizon], bar).leaks
       if scouted.sum(leak => leak.chance) <= tolerance * scouting_margin { break }
       bar = search.region.grow(scouted, tolerance)
@@ -77,10 +84,17 @@ fn Search.sweep<State: Key + Copy + Owned>(
 ) -> Pass {
   claim @region.max_states == old @region.max_states
   claim if succeeds { result.readings.size == times.size }
+  claim before graph.request<State>(state, _) { graph.is_first_request(state, old states) }
+  claim states.records_requests_since(old states)
+  claim states.remembers(old states)
 
   var progress = Sweep.new(@negligible), readings = List.filled(times.size, Reading {})
   for at in List.filled_by(times.size, at => at).sorted_by(at => times[at]) {
+    invariant states.records_requests_since(old states)
+
     progress.advance_to(times[at], (state, chance) => {
+      invariant states.remembers(old states)
+
       if is_target(states.state(state)) {
         @targets.add(state)
         return :open(Row {})
