@@ -227,3 +227,21 @@ test "a model requests no state twice, whatever it's asked or refuses" (question
     expect snapshot == fresh.ask(question, length => length == question.target)
   }
 }
+
+// The start leaves for state 1, or very rarely for state 2, and neither is ever left.
+fn fork(state: Int, rare_rate: F64) -> List<Transition<Int>> {
+  if state > 0 { return [] }
+  [Transition { to: 1, rate: 1.0 }, Transition { to: 2, rate: rare_rate }]
+}
+
+test "the bounds hold a chance that's too small to be followed, and all of its time" {
+  rare_rate = each(1e-12, 1e-28, 1e-30, 1e-200)
+  var model = Model<Int>.new(0, fork(_, rare_rate))
+  time = each(1e3, 1e12, 1e300)
+  snapshot = model.at([time])[0]
+  least = rare_rate * (1.0 - 1e-11)
+  expect snapshot.chance(state => state == 2).high >= least
+  expect snapshot.time_in(state => state == 2).high >= least * (time - 1.0)
+  expect snapshot.reward(_ => 1.0).missing_time >= least * (time - 1.0)
+  expect model.first_arrival([time], state => state == 2)[0].chance.high >= least
+}

@@ -5,3 +5,7 @@ pub type Amount = F64 where not (it < 0.0)
 
 // The chance of being somewhere at a time, and the expected time that's been spent there so far.
 pub data Tally { chance: Amount = 0.0, time: Amount = 0.0 }
+
+pub spec fn Tally.covers(self, part: Tally) -> Bool {
+  not (@chance < part.chance or @time < part.time)
+}

@@ -116,6 +116,13 @@ fn Search.accounts_for(self, state: Size) -> Bool {
 }
 
 fn Search.reading(self, progress: Sweep) -> Reading {
+  // Nothing goes missing: what was dropped is in the remainder, and so is each state that isn't
+  // listed.
+  claim result.remainder.covers(progress.dropped)
+  claim every state, tally in progress.tallies {
+    @accounts_for(state) or result.remainder.covers(tally)
+  }
+
   var reading = Reading { remainder: progress.dropped }
   for state, tally in progress.tallies {
     if @accounts_for(state) {

@@ -66,6 +66,10 @@ fn Sweep.chances(self) -> List<(Size, Amount)> {
 }
 
 fn Sweep.absorb(edit self, spread: Spread, duration: Amount) {
+  // What has been dropped stays dropped, and misses the whole of each later stretch.
+  claim @dropped.covers(old @dropped) and @dropped.covers(spread.dropped)
+  claim not (@dropped.time < (old @dropped.chance) * duration)
+
   for (state, added) in spread.tallies {
     edit tally = @tallies.get_or_insert(state, Tally {})
     tally.chance = added.chance

@@ -50,3 +50,13 @@ test "a rate that the time's precision can't follow is refused" {
   sweep.now = 1e6
   expect sweep.advance_to(2e6, (state, _) => line([1.0, 1e300], state)) fails TooStiff { .. }
 }
+
+test "mass that one stretch drops misses the time of every later one" {
+  var sweep = Sweep.new(1e-3)
+  for stop in 1..=20 {
+    sweep.advance_to(F64(stop), (state, _) => line([1.0, 1.0, 1.0], state))
+  }
+
+  expect sweep.dropped.chance > 1e-3
+  expect (sweep.tallies.values().sum(tally => tally.time) + sweep.dropped.time).is_near(20.0, 1e-12)
+}

@@ -8,8 +8,12 @@ const rates = [0.0, 1e-7, 0.01, 0.5, 1.0, 3.0, 40.0]
 const times = [4.0, 0.0, 0.03, 60.0, 1.0]
 const tolerances = [0.3, 1e-3, 1e-12]
 
-// This allows for the rounding of a million steps.
+// This allows for the rounding of a million steps. It's a fraction of each value, since what's
+// dropped as negligible is far smaller than the rounding of a value near one.
 const rounding = 1e-10
+
+// Values below this lose their digits to underflow.
+const underflow = 1e-290
 
 type State = Int where 0 <= it < state_count
 type RateChoice = Int where 0 <= it < 7
@@ -83,14 +87,28 @@ fn solve(chain: Chain, target: Int?, time: F64) -> Truth {
   Truth { chances: chances[0], times: spent[0] }
 }
 
-fn holds(bounds: Bounds, truth: F64, scale: F64) -> Bool {
-  bounds.low - rounding * scale <= truth <= bounds.high + rounding * scale
+fn is_at_most(a: F64, b: F64) -> Bool { a <= b * (1.0 + rounding) + underflow }
+
+fn holds(bounds: Bounds, truth: F64) -> Bool {
+  is_at_most(bounds.low, truth) and is_at_most(truth, bounds.high)
+}
+
+// Probability that has been left out never comes back, so it misses all the time from then on.
+fn check_time_left_out(snapshots: [Snapshot<Int>]) {
+  for early in snapshots {
+    for late in snapshots {
+      if late.time <= early.time { continue }
+      span = late.time - early.time
+      expect is_at_most(early.remainder_time + early.remainder * span, late.remainder_time)
+      expect is_at_most(late.remainder_time, early.remainder_time + late.remainder * span)
+    }
+  }
 }
 
 fn check(snapshot: Snapshot<Int>, truth: Truth, limits: Limits) {
   for state in 0..state_count {
-    expect holds(snapshot.chance(other => other == state), truth.chances[state], 1.0)
-    expect holds(snapshot.time_in(other => other == state), truth.times[state], snapshot.time)
+    expect holds(snapshot.chance(other => other == state), truth.chances[state])
+    expect holds(snapshot.time_in(other => other == state), truth.times[state])
   }
 
   expect snapshot.visits.all(visit => visit.chance >= 0.0 and visit.time >= 0.0)
@@ -113,9 +131,9 @@ test "chances and times agree with the plain model" (
 ) {
   limits = Limits { tolerance: tolerances[tolerance], max_states: 1 + spare_states }
   var model = Model<Int>.new(0, transitions(_, chain))
-  for at, snapshot in model.at(times, limits) {
-    check(snapshot, solve(chain, none, times[at]), limits)
-  }
+  snapshots = model.at(times, limits)
+  for at, snapshot in snapshots { check(snapshot, solve(chain, none, times[at]), limits) }
+  check_time_left_out(snapshots)
 }
 
 test "first arrivals agree with the plain model" (
@@ -129,8 +147,8 @@ test "first arrivals agree with the plain model" (
   for at, arrival in model.first_arrival(times, state => state == target, limits) {
     truth = solve(chain, target, times[at])
     check(arrival.stopped, truth, limits)
-    expect holds(arrival.chance, truth.chances[target], 1.0)
-    expect holds(arrival.wait, times[at] - truth.times[target], times[at])
+    expect holds(arrival.chance, truth.chances[target])
+    expect holds(arrival.wait, truth.times[..target].sum() + truth.times[target + 1..].sum())
   }
 }
 
