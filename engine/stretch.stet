@@ -5,7 +5,8 @@
 // A state is closed until the caller opens it by giving its row. A closed state keeps whatever
 // flows into it, so the work is only done where there's probability.
 
-import ./amounts { Amount, Tally }
+import math { exact_sum }
+import ./amounts { Amount, Tally, greatest_drift }
 import ./graph { Row }
 import ./poisson { Weight }
 
@@ -37,7 +38,7 @@ type Stretch {
   states: Set<Size> = Set(),
   slots: List<Slot> = [],
   masses: List<Amount> = [],
-  next_masses: List<Amount> = [],
+  inflows: List<Amount> = [],
   tallies: List<Tally> = [],
   moves: List<Move> = [],
   closed: List<Closed> = [],
@@ -64,7 +65,7 @@ pub fn advance<E>(
     stretch.tick(weight)
   }
 
-  :finished(stretch.spread(weights.left_out * chances.sum(((_, chance)) => chance)))
+  :finished(stretch.spread(exact_sum(chances.map(((_, chance)) => chance)), weights.left_out))
 }
 
 fn Stretch.slot_of(edit self, state: Size) -> Size {
@@ -73,7 +74,7 @@ fn Stretch.slot_of(edit self, state: Size) -> Size {
   @states.add(state)
   @slots.push(Slot {})
   @masses.push(0.0)
-  @next_masses.push(0.0)
+  @inflows.push(0.0)
   @tallies.push(Tally {})
   @closed.push(Closed { slot, until: 0.0 })
   slot
@@ -133,13 +134,12 @@ fn Stretch.tick(edit self, weight: Weight) {
     }
 
     add_mass(edit @tallies[at], mass, weight)
-    @next_masses[at] += mass * slot.stay
-    for move in @moves[slot.first_move..slot.end_move] {
-      @next_masses[move.to] += mass * move.share
-    }
+    @masses[at] = mass * slot.stay
+    for move in @moves[slot.first_move..slot.end_move] { @inflows[move.to] += mass * move.share }
   }
 
-  swap(edit @masses, edit @next_masses)
+  // Small flows are added up first, since each would be rounded if it were added to a large mass.
+  for at, edit mass in @masses { mass += replace(edit @inflows[at], 0.0) }
   @dropped_mass = dropped_mass
   add_mass(edit @dropped, dropped_mass, weight)
 }
@@ -150,17 +150,27 @@ fn add_mass(edit tally: Tally, mass: Amount, weight: Weight) {
   tally.time += mass * weight.time_share
 }
 
-// `unweighed` is the mass that belongs to the counts of ticks that were left out.
-fn Stretch.spread(self, unweighed: Amount) -> Spread {
+// `mass` is what the stretch began with, and `left_out` is the chance of the counts of ticks that
+// weren't weighed.
+fn Stretch.spread(self, mass: Amount, left_out: Amount) -> Spread {
+  unweighed = left_out * mass
+  dropped_time = @dropped.time + unweighed
+
+  // The masses round the same way at every tick, so the times drift, as the chances do. The caller
+  // rescales those.
+  total = exact_sum(@tallies.map(tally => tally.time)) + dropped_time
+  if not total.is_near(mass, greatest_drift) { panic("a stretch gained or lost time") }
+  scale = if total > 0.0 { mass / total } else { 1.0 }
+
   var tallies = List<(Size, Tally)>(), fastest: Amount = 0.0
   for at, Tally { chance, time } in @tallies {
-    tallies.push((@states.key_at(at), Tally { chance, time: time * @plan.duration }))
+    tallies.push((@states.key_at(at), Tally { chance, time: time * scale * @plan.duration }))
     if chance >= @plan.negligible { fastest = max(fastest, @slots[at].exit_rate) }
   }
 
   dropped = Tally {
     chance: @dropped.chance + unweighed,
-    time: (@dropped.time + unweighed) * @plan.duration,
+    time: dropped_time * scale * @plan.duration,
   }
 
   Spread { tallies, dropped, fastest }

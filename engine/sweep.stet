@@ -2,7 +2,7 @@
 // fast as the states that hold probability then, so a fast state costs nothing once it has emptied.
 
 import math { ExactSum }
-import ./amounts { Amount, Tally }
+import ./amounts { Amount, Tally, greatest_drift }
 import ./graph
 import ./stretch { Plan, Spread, Verdict }
 
@@ -11,9 +11,6 @@ const ticks_per_stretch = 4096.0
 
 // The clock runs this much faster than it has to, so that rising rates seldom outrun it.
 const headroom = 1.125
-
-// One stretch's rounding moves the total by about 1e-12. Only a bug could move it this far.
-const greatest_drift = 1e-6
 
 // By `time`, the model has a rate that's so high that a stretch at that rate would be lost in the
 // rounding of the time.

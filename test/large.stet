@@ -1,6 +1,6 @@
 // Runs models that are too large for the ordinary tests, and compares them with their formulas.
 
-import state_chances { Model, Transition }
+import state_chances { Limits, Model, Transition }
 
 data WrongAnswer { about: Text }
 
@@ -16,6 +16,24 @@ fn counter(count: Int) -> List<Transition<Int>> { [Transition { to: count + 1, r
 
 fn tree(node: Int) -> List<Transition<Int>> {
   [Transition { to: 2 * node, rate: 0.5 }, Transition { to: 2 * node + 1, rate: 0.5 }]
+}
+
+// State 0 very rarely leaves for any of 3,000 others, which all lead back to it. Each of those
+// states ends at -1 at the same slow rate.
+fn star(state: Int) -> List<Transition<Int>> {
+  if state == -1 { return [] }
+  ending = [Transition { to: -1, rate: 1e-5 }]
+  if state > 0 { return [Transition { to: 0, rate: 1.0 }] + ending }
+  List.filled_by(3000, at => Transition { to: at + 1, rate: 1e-13 / 3000.0 }) + ending
+}
+
+// Each flow back is too small to change state 0's mass by itself, and none of them may be lost.
+fn check_many_ways_in() {
+  var model = Model<Int>.new(0, star)
+  snapshot = model.at([50_000.0], Limits { tolerance: 1e-20 })[0]
+  ended = 1.0 - (-0.5).exp()
+  check(snapshot.chance(state => state == -1).low.is_near(ended, 5e-12), "the star's end")
+  check(snapshot.time_in(state => state >= 0).low.is_near(ended / 1e-5, 1e-7), "the star's life")
 }
 
 fn check_long_chain() {
@@ -43,6 +61,7 @@ fn check_default_state_limit() {
 }
 
 fn main() {
+  check_many_ways_in()
   check_long_chain()
   check_default_state_limit()
 }

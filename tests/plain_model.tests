@@ -20,8 +20,11 @@ type RateChoice = Int where 0 <= it < 7
 type ToleranceChoice = Int where 0 <= it < 3
 data Arrow { from: State, to: State, rate: RateChoice }
 
+// Arrows add to the rates and to the work of each step, so a thousand would take minutes.
+type Arrows = List<Arrow> where it.size <= 256
+
 // A ring makes sure that there's somewhere to go, however few the arrows.
-data Chain { ring_rate: RateChoice, arrows: List<Arrow> }
+data Chain { ring_rate: RateChoice, arrows: Arrows }
 
 fn transitions(state: Int, chain: Chain) -> List<Transition<Int>> {
   var found = List<Transition<Int>>()
@@ -116,7 +119,7 @@ fn check(snapshot: Snapshot<Int>, truth: Truth, limits: Limits) {
   expect (snapshot.visits.sum(visit => visit.chance) + snapshot.remainder).is_near(1.0, 1e-15)
   expect (snapshot.visits.sum(visit => visit.time) + snapshot.remainder_time).is_near(
     snapshot.time,
-    snapshot.time * 1e-11,
+    snapshot.time * 1e-13,
   )
 
   expect snapshot.meets_tolerance == (snapshot.remainder <= limits.tolerance)
@@ -155,4 +158,12 @@ test "first arrivals agree with the plain model" (
 test "the plain model keeps its accuracy beside a fast state" {
   chain = Chain { ring_rate: 1, arrows: List.filled(224, Arrow { from: 1, to: 2, rate: 6 }) }
   expect solve(chain, none, 60.0).chances[0].is_near((-60.0 * 1e-7).exp(), 1e-14)
+}
+
+// A long search found this chain, whose times added up to 60.0000000006.
+test "the times add up when a state has many ways in" {
+  chain = Chain { ring_rate: 1, arrows: List.filled(112, Arrow { from: 1, to: 0, rate: 4 }) }
+  limits = Limits { tolerance: 1e-12, max_states: 2 }
+  var model = Model<Int>.new(0, transitions(_, chain))
+  check(model.at([60.0], limits)[0], solve(chain, none, 60.0), limits)
 }
