@@ -1,53 +1,54 @@
 fn region_of_start(max_states: Int) -> Region {
   var region = Region.new(max_states)
-  region.admit(0)
+  region.offer(0, 1.0)
   region
 }
 
 // The first chance is state 1's.
-fn leaks_of(chances: [Amount]) -> List<Leak> {
+fn leaks_of(chances: [F64]) -> List<Leak> {
   List.filled_by(chances.size, at => Leak { state: at + 1, chance: chances[at] })
 }
 
 test "the last of the room goes to the greatest leaks, and a tie to the first" {
   var region = region_of_start(3)
-  _ = region.grow(leaks_of([0.2, 0.25, 0.3, 0.25]), 1e-9)
+  region.grow(leaks_of([0.2, 0.25, 0.3, 0.25]), 1e-9)
   expect region.explored.keys() == [0, 3, 2]
   expect region.is_full()
 }
 
 test "a leak that's far below the greatest waits for a later round" {
   var region = region_of_start(100)
-  expect region.grow(leaks_of([0.001, 0.5, 0.1]), 1e-9) == 0.05
+  region.grow(leaks_of([0.001, 0.5, 0.1]), 1e-9)
+  expect region.bar == 0.05
   expect region.explored.keys() == [0, 2, 3]
 }
 
 test "a leak that the tolerance can easily afford is left alone" {
   var region = region_of_start(1_000_000)
-  _ = region.grow(leaks_of([0.001, 0.5]), 0.1)
+  region.grow(leaks_of([0.001, 0.5]), 0.1)
   expect region.explored.keys() == [0, 2]
 }
 
 test "the greatest leak is always explored" {
   var region = region_of_start(1_000_000)
-  _ = region.grow(leaks_of([1e-20]), 0.1)
+  region.grow(leaks_of([1e-20]), 0.1)
   expect region.explored.keys() == [0, 1]
 }
 
 test "a round is bolder after one that added little, and more careful after one that added much" {
   var region = region_of_start(100)
-  _ = region.grow(leaks_of([0.5]), 1e-9)
+  region.grow(leaks_of([0.5]), 1e-9)
   expect region.next_factor() > 100.0
 
-  for state in 2..50 { region.admit(state) }
+  for state in 2..50 { region.offer(state, 1.0) }
   expect region.next_factor() == least_factor
 }
 
 test "the bar falls in every round, even if the leak stays just above the tolerance" {
   var region = region_of_start(1_000_000), last_bar = 1.0
   for state in 1..10 {
-    bar = region.grow([Leak { state, chance: 1.1e-9 }], 1e-9)
-    expect bar <= last_bar / 2.0
-    last_bar = bar
+    region.grow([Leak { state, chance: 1.1e-9 }], 1e-9)
+    expect region.bar <= last_bar / 2.0
+    last_bar = region.bar
   }
 }

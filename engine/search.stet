@@ -7,6 +7,7 @@
 import ./amounts { Amount, Tally }
 import ./graph { Graph, Row, Transition }
 import ./region { Leak, Region }
+import ./stretch { Verdict }
 import ./sweep { Sweep }
 
 // A mass is negligible below this fraction of the tolerance. Dropping enough of those to matter
@@ -24,6 +25,8 @@ pub data Findings { readings: List<Reading>, explored_count: Size }
 
 // One sweep's readings, and its leaks at the last of their times.
 data Pass { readings: List<Reading>, leaks: List<Leak> }
+
+type Purpose = measuring | scouting
 
 // `targets` has the target states that probability has reached.
 type Search { negligible: Amount, region: Region, targets: Set<Size> = Set() }
@@ -49,40 +52,40 @@ pub fn run<State: Key + Copy + Owned>(
   if is_target(states.state(graph.start)) {
     search.targets.add(graph.start)
   } else {
-    search.region.admit(graph.start)
+    search.region.offer(graph.start, 1.0)
   }
 
   loop {
     invariant states.records_requests_since(old states)
 
-    Pass { readings, leaks } =
-      search.sweep(edit states, transitions, is_target, times, F64.infinity())
+    Pass { readings, leaks } = search.sweep(edit states, transitions, is_target, times, :measuring)
     is_met = readings.all(reading => reading.remainder.chance <= tolerance)
     if is_met or search.region.is_full() or leaks.is_empty() {
       return Findings { readings, explored_count: search.region.explored.size }
     }
 
-    var bar = search.region.grow(leaks, tolerance)
+    search.region.grow(leaks, tolerance)
     while not search.region.is_full() {
       invariant states.records_requests_since(old states)
 
-      scouted = search.sweep(edit states, transitions, is_target, [horizon], bar).leaks
+      scouted = search.sweep(edit states, transitions, is_target, [horizon], :scouting).leaks
       if scouted.sum(leak => leak.chance) <= tolerance * scouting_margin { break }
-      bar = search.region.grow(scouted, tolerance)
+      search.region.grow(scouted, tolerance)
     }
   }
 }
 
-// Sweeps through the times, and explores any state whose leak reaches the bar on the way.
+// Sweeps through the times. A scout explores any state whose leak reaches the bar on the way.
 fn Search.sweep<State: Key + Copy + Owned>(
   edit self,
   edit states: Graph<State>,
   transitions: fn(State) -> List<Transition<State>>,
   is_target: fn(State) -> Bool,
   times: [Amount],
-  bar: F64,
+  purpose: Purpose,
 ) -> Pass {
   claim @region.max_states == old @region.max_states
+  claim if purpose is :measuring { identical(@region, old @region) }
   claim if succeeds { result.readings.size == times.size }
   claim before graph.request<State>(state, _) { graph.is_first_request(state, old states) }
   claim states.records_requests_since(old states)
@@ -95,20 +98,41 @@ fn Search.sweep<State: Key + Copy + Owned>(
     progress.advance_to(times[at], (state, chance) => {
       invariant states.remembers(old states)
 
-      if is_target(states.state(state)) {
-        @targets.add(state)
-        return :open(Row {})
-      }
-
-      if chance >= bar { @region.admit(state) }
-      if @region.explored.has(state) { return :open(states.row(state, transitions)) }
-      :closed_until(if @region.is_full() { F64.infinity() } else { bar })
+      @judge(edit states, transitions, is_target, purpose, state, chance)
     })
 
     readings[at] = @reading(progress)
   }
 
   Pass { readings, leaks: @leaks(progress) }
+}
+
+// Decides what to do with a state that probability has reached.
+fn Search.judge<State: Key + Copy + Owned>(
+  edit self,
+  edit states: Graph<State>,
+  transitions: fn(State) -> List<Transition<State>>,
+  is_target: fn(State) -> Bool,
+  purpose: Purpose,
+  state: Size,
+  chance: Amount,
+) -> Verdict {
+  // A state is explored only once its leak reaches the bar, and only an explored one is requested.
+  claim every other in @region.explored {
+    (old @region.explored).has(other) or other == state and chance >= old @region.bar
+  }
+
+  claim if graph.request called { @region.explored.has(state) }
+
+  if is_target(states.state(state)) {
+    @targets.add(state)
+    return :open(Row {})
+  }
+
+  if purpose is :scouting { @region.offer(state, chance) }
+  if @region.explored.has(state) { return :open(states.row(state, transitions)) }
+  may_grow = purpose is :scouting and not @region.is_full()
+  :closed_until(if may_grow { @region.bar } else { F64.infinity() })
 }
 
 fn Search.accounts_for(self, state: Size) -> Bool {
@@ -138,7 +162,7 @@ fn Search.reading(self, progress: Sweep) -> Reading {
 
 fn Search.leaks(self, progress: Sweep) -> List<Leak> {
   progress.tallies.filter_map((state, tally) => {
-    if tally.chance == 0.0 or @accounts_for(state) { return none }
-    Leak { state, chance: tally.chance }
+    is_leak = tally.chance > 0.0 and not @accounts_for(state)
+    if is_leak { Leak { state, chance: tally.chance } } else { none }
   })
 }

@@ -111,3 +111,23 @@ test "targets and the states behind them are never requested, and take no room" 
   expect requested == [0, 1, 2]
   expect remainder(findings) < 1e-20
 }
+
+// The rates add up to 20, so each is its leak as a multiple of 0.05.
+fn leaks_near_the_bar(state: Int) -> List<Transition<Int>> {
+  if state > 0 { return [] }
+  [(1, 0.99), (2, 1.01), (3, 18.0)].map(((to, rate)) => Transition { to, rate })
+}
+
+test "a scout explores the leaks that reach the bar and no others, and a measurement none" {
+  var states = Graph<Int>.new(0), search = Search { negligible: 1e-30, region: Region.new(100) }
+  search.region.offer(graph.start, 1.0)
+  search.region.grow([Leak { state: 3, chance: 0.5 }], 1e-9)
+  expect search.region.bar == 0.05
+
+  _ = search.sweep(edit states, leaks_near_the_bar, _ => false, [100.0], :measuring)
+  expect search.region.explored.keys() == [0, 3]
+
+  leaks = search.sweep(edit states, leaks_near_the_bar, _ => false, [100.0], :scouting).leaks
+  expect search.region.explored.keys() == [0, 3, 2]
+  expect leaks.map(leak => leak.state) == [1]
+}
