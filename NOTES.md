@@ -8,10 +8,12 @@
   asked about a time of 1e18, doesn't return, and nor does one that keeps entering a state with a
   rate of 1e18. No limit on steps was added.
 - **"Where the most probability leaks out"** is followed in rounds, since solving again for each
-  new state would be far too slow. A round takes the known leaks from the greatest down to a bar,
-  and then any further state as soon as its leak passes that bar. The bar falls by a factor of 2 to
-  1000 a round, and less near the state limit. So the last states aren't always the very best ones,
-  and a few more may be explored than the tolerance needs.
+  new state would be far too slow. Rule 6 says how. Within a round, states are taken in the order
+  that they pass the bar, so the last ones aren't always the best, and no ratio to taking one
+  greatest leak at a time holds for every model. On drawn chains with limits of 3 to 40 states, the
+  remainder is typically 6% greater. It's over twice as great in 1 to 3 of 100, and 12 times at the
+  worst seen. Is that near enough? Never lowering the bar by more than 2 brought the worst to about
+  2 on one sample, but takes up to ten times the rounds, so it wasn't done.
 
 ## Rules that must always hold
 1. No chance, expected time or remainder that I'm given is negative.
@@ -21,7 +23,15 @@
 4. My function is never asked twice for the same state's transitions.
 5. No more states are explored than I allowed, and the remainder is only above my tolerance if that
    limit was reached, or the tolerance is too small for an F64 to meet (below about 1e-290).
-6. The states that I allowed are spent where the most probability leaks out.
+6. The states that I allowed are spent where the most probability leaks out:
+   - A state is explored only once its leak reaches the round's bar.
+   - A round begins with the known leaks that reach it, and passes none over for a smaller one.
+   - Each bar is at most half of the last. It's at least a thousandth of the greatest known leak, or
+     of the last bar if that's lower.
+   - On the sample in test/greatest_leak.stet, beside taking one greatest leak at a time: at the
+     state limit, the remainder is at most 7% greater as a geometric mean, over twice as great in at
+     most 1.5% of the chains, and never over 10 times. Meeting a tolerance takes at most a quarter
+     more states in all.
 7. A rate or a time that makes no sense is refused, and never turned into an answer.
 
 ## Other rules
