@@ -16,7 +16,7 @@
   2 on one sample, but takes up to ten times the rounds, so it wasn't done.
 
 ## Rules that must always hold
-1. No chance, expected time or remainder that I'm given is negative.
+1. No chance, expected time or remainder that I'm given is negative, infinite or a NaN.
 2. The chances at a time and the remainder add up to one, within rounding.
 3. The remainder is honest: the true answer is never below what I'm told, and never above it by
    more than the remainder, within rounding.
@@ -42,5 +42,7 @@
 - Times may be unsorted or repeated, and the answers come in the same order. No times, no answers.
 - A start that's a target is reached at time zero. Targets don't count toward `max_states`, and a
   first-arrival question doesn't request their transitions.
+- A reward is refused if what any one state earns is beyond an F64. A total that is beyond one is
+  infinite.
 - `max_states` counts the states whose transitions are used. Their unexplored neighbors take memory
   too.

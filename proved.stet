@@ -2,7 +2,7 @@
 // them some. The package's users can't import it.
 
 import ./engine/graph { Graph, Row }
-import ./state_chances { Arrival, Bounds, Limits, Model, Snapshot, Transition }
+import ./state_chances { Arrival, Bounds, Limits, Model, Reward, Snapshot, Transition }
 
 pub fn row_of(edit states: Graph<Int>, number: Size, listed: List<Transition<Int>>) -> Row {
   states.row(number, _ => listed)
@@ -23,4 +23,12 @@ pub fn first_arrival(
 
 pub fn chance(snapshot: Snapshot<Int>, states: Set<Int>) -> Bounds {
   snapshot.chance(state => states.has(state))
+}
+
+pub fn time_in(snapshot: Snapshot<Int>, states: Set<Int>) -> Bounds {
+  snapshot.time_in(state => states.has(state))
+}
+
+pub fn reward(snapshot: Snapshot<Int>, rates: Map<Int, F64>) -> Reward {
+  snapshot.reward(state => rates.get(state) else 0.0)
 }

@@ -12,8 +12,8 @@ import ./engine/graph { BadEdge, Graph }
 import ./engine/search { Reading }
 import ./engine/sweep
 
-// An F64 that isn't negative.
-pub type Amount = amounts.Amount
+// An F64 that's finite and isn't negative, and so isn't a NaN either.
+pub type Amount = F64 where 0.0 <= it <= F64.max_value()
 
 // A way out of a state: `Transition { to, rate }`. The rate is how many times it would be taken for
 // each unit of time spent in that state.
@@ -102,6 +102,13 @@ pub fn Model.first_arrival(
     every at, arrival in result { answers(arrival.stopped, times[at], limits) }
   }
 
+  claim if succeeds {
+    every arrival in result {
+      arrival.chance.allows_for(arrival.stopped.remainder, 1.0)
+        and arrival.wait.allows_for(arrival.stopped.remainder_time, arrival.stopped.time)
+    }
+  }
+
   claim before graph.request<State>(state, _) { graph.is_first_request(state, old @states) }
   claim @states.records_requests_since(old @states)
 
@@ -152,13 +159,16 @@ fn Model.snapshots(
 
   List.filled_by(times.size, at => {
     Reading { tallies, remainder } = findings.readings[at]
+    time: Amount = times[at]
     Snapshot {
-      time: checked_times[at],
-      visits: tallies.map(((number, tally)) => {
-        Visit<State> { state: @states.state(number), chance: tally.chance, time: tally.time }
+      time,
+      visits: tallies.map(((number, tally)) => Visit<State> {
+        state: @states.state(number),
+        chance: capped(tally.chance, 1.0),
+        time: capped(tally.time, time),
       }),
-      remainder: remainder.chance,
-      remainder_time: remainder.time,
+      remainder: capped(remainder.chance, 1.0),
+      remainder_time: capped(remainder.time, time),
       meets_tolerance: remainder.chance <= limits.tolerance,
       explored_count: findings.explored_count,
     }
@@ -169,6 +179,14 @@ spec fn answers<State: Owned>(snapshot: Snapshot<State>, time: F64, limits: Limi
   snapshot.time == time
     and snapshot.explored_count <= limits.max_states
     and snapshot.meets_tolerance == (snapshot.remainder <= limits.tolerance)
+    and 0.0 <= snapshot.remainder <= 1.0
+    and 0.0 <= snapshot.remainder_time <= time
+    and every visit in snapshot.visits { 0.0 <= visit.chance <= 1.0 and 0.0 <= visit.time <= time }
+}
+
+// The bounds are in order between zero and `most`, and leave room for all that's missing.
+spec fn Bounds.allows_for(self, missing: F64, most: F64) -> Bool {
+  0.0 <= @low <= @high <= most and @high == min(@low + missing, most)
 }
 
 spec fn makes_sense(times: [F64], limits: Limits) -> Bool {
@@ -177,7 +195,7 @@ spec fn makes_sense(times: [F64], limits: Limits) -> Bool {
     and every time in times { 0.0 <= time <= F64.max_value() }
 }
 
-fn check_question(times: [F64], limits: Limits) -> List<Amount> fails BadQuestion {
+fn check_question(times: [F64], limits: Limits) -> List<amounts.Amount> fails BadQuestion {
   claim succeeds == makes_sense(times, limits)
   claim if succeeds {
     result.size == times.size and every at, time in result { time == times[at] }
@@ -186,7 +204,7 @@ fn check_question(times: [F64], limits: Limits) -> List<Amount> fails BadQuestio
   if not (0.0 < limits.tolerance < 1.0) { fail :tolerance(limits.tolerance) }
   if limits.max_states < 1 { fail :max_states(limits.max_states) }
 
-  var checked = List<Amount>()
+  var checked = List<amounts.Amount>()
   for time in times {
     if time < 0.0 or not time.is_finite() { fail :time(time) }
     checked.push(time)
@@ -234,7 +252,7 @@ pub Bounds is Shown {
 
 // Returns the chance that the condition holds at this time.
 pub fn Snapshot.chance(self, condition: fn(State) -> Bool) -> Bounds {
-  claim not (result.low > result.high or result.high > 1.0)
+  claim result.allows_for(@remainder, 1.0)
 
   counted = exact_sum(@visits.map(visit => if condition(visit.state) { visit.chance } else { 0.0 }))
   bounds(counted, @remainder, 1.0)
@@ -242,6 +260,8 @@ pub fn Snapshot.chance(self, condition: fn(State) -> Bool) -> Bounds {
 
 // Returns the expected time for which the condition holds, from time zero until this time.
 pub fn Snapshot.time_in(self, condition: fn(State) -> Bool) -> Bounds {
+  claim result.allows_for(@remainder_time, @time)
+
   counted = exact_sum(@visits.map(visit => if condition(visit.state) { visit.time } else { 0.0 }))
   bounds(counted, @remainder_time, @time)
 }
@@ -253,24 +273,49 @@ pub data Reward { counted: F64, missing_time: Amount }
 // Returns the expected reward from time zero until this time. `rate_of` gives what a state earns
 // for each unit of time, which is negative for a cost.
 pub fn Snapshot.reward(self, rate_of: fn(State) -> F64) -> Reward fails BadReward {
+  claim fails == @visits.any(visit => not (rate_of(visit.state) * visit.time).is_finite())
+  claim if succeeds { result.missing_time == @remainder_time }
+
+  // A proof can't follow the exact sum.
+  tested claim if succeeds { not result.counted.is_nan() }
+  tested claim if succeeds and @visits.all(visit => rate_of(visit.state) >= 0.0) {
+    result.counted >= 0.0
+  }
+
   var total = ExactSum.new()
   for position, visit in @visits {
     rate = rate_of(visit.state)
-    if not rate.is_finite() { fail BadReward { position, rate } }
+
+    // A gain and a cost that both overflowed would add up to a NaN.
+    if not (rate * visit.time).is_finite() { fail BadReward { position, rate } }
     total.add_product(rate, visit.time)
   }
 
   Reward { counted: total.value(), missing_time: @remainder_time }
 }
 
-// The reward's rate isn't finite for the state at this position in the snapshot's visits.
+// For the state at this position in the snapshot's visits, the reward's rate isn't finite, or what
+// it earns is beyond an F64.
 pub data BadReward { position: Size, rate: F64 }
 
 pub BadReward is Shown {
-  fn text(self) -> Text { "a reward's rate has to be finite, but one is {@rate}" }
+  fn text(self) -> Text {
+    "a state's reward has to be finite, but one has the rate {@rate}"
+  }
 }
 
-// Rounding can take a sum a little past the most that it could really be.
-fn bounds(counted: Amount, missing: Amount, most: Amount) -> Bounds {
-  Bounds { low: min(counted, most), high: min(counted + missing, most) }
+fn bounds(counted: amounts.Amount, missing: Amount, most: Amount) -> Bounds {
+  claim result.allows_for(missing, most)
+
+  low = capped(counted, most)
+  Bounds { low, high: min(low + missing, most) }
+}
+
+// Rounding can take a sum a little past the most that it could really be, and past the greatest F64
+// is infinity.
+fn capped(value: amounts.Amount, most: Amount) -> Amount {
+  claim result == min(value, most)
+
+  if value.is_nan() { panic("a chance or a time isn't a number") }
+  min(value, most)
 }

@@ -1,6 +1,6 @@
 // Tries rates and times from all over the range of an F64.
 
-import state_chances { Limits, Model, Transition }
+import state_chances { BadReward, Limits, Model, Transition }
 
 type State = Int where 0 <= it < 4
 type Exponent = Int where -1074 <= it <= 1015
@@ -47,4 +47,36 @@ test "rounding stays below 1e-16 for each step of a stiff model" {
   var model = Model<Int>.new(0, stiff)
   chance = model.at([300.0])[0].chance(state => state == 2)
   expect chance.low.is_near(1.0 - (-0.9).exp(), 300.0 * 1000.0 * 1e-16)
+}
+
+// The time up to the first stop and the time after it are rounded, and add up to too much.
+test "a stop on the way to the greatest time doesn't overflow it" {
+  var model = Model<Int>.new(0, leave(_, 0.0))
+  snapshot = model.at([1.5.ldexp(971), F64.max_value()])[1]
+  expect snapshot.visits[0].time == F64.max_value()
+  expect snapshot.reward(_ => 0.0).counted == 0.0
+}
+
+test "a reward that's beyond an F64 is refused, and one that's just within is counted" {
+  var model = Model<Int>.new(0, leave(_, 0.01))
+  [early, late] = model.at([1.0, 100.0]) else panic("there are two times")
+  expect late.reward(state => if state == 0 { 1e308 } else { -1e308 }) fails BadReward {
+    position: 0,
+    ..,
+  }
+
+  expect early.reward(_ => -1e308).counted.is_near(-1e308, 1e295)
+}
+
+test "no reward is a NaN, or has the wrong sign" (gain: Exponent, cost: Exponent, time: Exponent) {
+  var model = Model<Int>.new(0, leave(_, 1.0))
+  snapshot = model.at([1.0.ldexp(time)])[0]
+  rates = [1.0.ldexp(gain), -(1.0.ldexp(cost))]
+  reward = snapshot.reward(state => rates[state]) catch BadReward { position, .. } {
+    expect snapshot.visits[position].time * rates[position].abs() > F64.max_value()
+    return
+  }
+
+  expect not reward.counted.is_nan()
+  expect snapshot.reward(state => max(rates[state], 0.0)).counted >= 0.0
 }
