@@ -6,8 +6,11 @@
 
 pub module
 
-import math { ExactSum, exact_sum }
-import ./engine/amounts
+// This has the prover show that no amount in the engine is ever negative, and no index out of range.
+must only panic explicitly
+
+import math { ExactSum }
+import ./engine/amounts { total_of }
 import ./engine/graph { BadEdge, Graph }
 import ./engine/search { Reading }
 import ./engine/sweep
@@ -159,7 +162,7 @@ fn Model.snapshots(
 
   List.filled_by(times.size, at => {
     Reading { tallies, remainder } = findings.readings[at]
-    time: Amount = times[at]
+    time = capped(checked_times[at], F64.max_value())
     Snapshot {
       time,
       visits: tallies.map(((number, tally)) => Visit<State> {
@@ -254,7 +257,7 @@ pub Bounds is Shown {
 pub fn Snapshot.chance(self, condition: fn(State) -> Bool) -> Bounds {
   claim result.allows_for(@remainder, 1.0)
 
-  counted = exact_sum(@visits.map(visit => if condition(visit.state) { visit.chance } else { 0.0 }))
+  counted = total_of(@visits.map(visit => if condition(visit.state) { visit.chance } else { 0.0 }))
   bounds(counted, @remainder, 1.0)
 }
 
@@ -262,7 +265,7 @@ pub fn Snapshot.chance(self, condition: fn(State) -> Bool) -> Bounds {
 pub fn Snapshot.time_in(self, condition: fn(State) -> Bool) -> Bounds {
   claim result.allows_for(@remainder_time, @time)
 
-  counted = exact_sum(@visits.map(visit => if condition(visit.state) { visit.time } else { 0.0 }))
+  counted = total_of(@visits.map(visit => if condition(visit.state) { visit.time } else { 0.0 }))
   bounds(counted, @remainder_time, @time)
 }
 
@@ -308,6 +311,7 @@ fn bounds(counted: amounts.Amount, missing: Amount, most: Amount) -> Bounds {
   claim result.allows_for(missing, most)
 
   low = capped(counted, most)
+  prove 0.0 <= min(low + missing, most) <= most
   Bounds { low, high: min(low + missing, most) }
 }
 

@@ -30,7 +30,12 @@ pub fn Graph.new(first: State) -> Graph<State> {
   graph
 }
 
-pub fn Graph.state(self, number: Size) -> read State { @listings.key_at(number) }
+pub fn Graph.state(self, number: Size) -> read State {
+  claim number < @listings.size
+
+  if number >= @listings.size { panic("the number came from this graph") }
+  @listings.key_at(number)
+}
 
 // Returns a state's row, and requests its transitions if this is the first time.
 pub fn Graph.row(edit self, number: Size, transitions: fn(State) -> List<Transition<State>>) -> Row

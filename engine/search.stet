@@ -4,7 +4,7 @@
 // any distance. But what had leaked in goes on late, which makes its chances only estimates. So
 // every answer comes from a measuring sweep, which explores nothing new.
 
-import ./amounts { Amount, Tally }
+import ./amounts { Amount, Tally, is_amount }
 import ./graph { Graph, Row, Transition }
 import ./region { Leak, Region }
 import ./stretch { Verdict }
@@ -40,15 +40,16 @@ pub fn run<State: Key + Copy + Owned>(
   tolerance: Amount,
   max_states: Int,
 ) -> Findings {
-  claim if succeeds { result.explored_count <= max(max_states, 0) }
+  require max_states >= 1
+
+  claim if succeeds { result.explored_count <= max_states }
   claim if succeeds { result.readings.size == times.size }
   claim before graph.request<State>(state, _) { graph.is_first_request(state, old states) }
   claim states.records_requests_since(old states)
   claim states.remembers(old states)
 
   horizon = times.max() else return Findings { readings: [], explored_count: 0 }
-  negligible = max(tolerance * negligible_fraction, F64.smallest_normal())
-  var search = Search { negligible, region: Region.new(max_states) }
+  var search = Search.new(tolerance, max_states)
   if is_target(states.state(graph.start)) {
     search.targets.add(graph.start)
   } else {
@@ -69,10 +70,19 @@ pub fn run<State: Key + Copy + Owned>(
       invariant states.records_requests_since(old states)
 
       scouted = search.sweep(edit states, transitions, is_target, [horizon], :scouting).leaks
-      if scouted.sum(leak => leak.chance) <= tolerance * scouting_margin { break }
+      is_enough = scouted.sum(leak => leak.chance) <= tolerance * scouting_margin
+      if is_enough or scouted.is_empty() { break }
       search.region.grow(scouted, tolerance)
     }
   }
+}
+
+fn Search.new(tolerance: Amount, max_states: Int) -> Search {
+  require max_states >= 1
+
+  negligible = max(tolerance * negligible_fraction, F64.smallest_normal())
+  prove is_amount(negligible)
+  Search { negligible, region: Region.new(max_states) }
 }
 
 // Sweeps through the times. A scout explores any state whose leak reaches the bar on the way.
@@ -92,16 +102,18 @@ fn Search.sweep<State: Key + Copy + Owned>(
   claim states.remembers(old states)
 
   var progress = Sweep.new(@negligible), readings = List.filled(times.size, Reading {})
-  for at in List.filled_by(times.size, at => at).sorted_by(at => times[at]) {
+  numbered = List.filled_by(times.size, at => (at, times[at]))
+  for (at, time) in numbered.sorted_by(((_, time)) => time) {
     invariant states.records_requests_since(old states)
 
-    progress.advance_to(times[at], (state, chance) => {
+    progress.advance_to(time, (state, chance) => {
       invariant states.remembers(old states)
 
       @judge(edit states, transitions, is_target, purpose, state, chance)
     })
 
-    readings[at] = @reading(progress)
+    edit reading = readings.get(at) else panic("each time has a reading")
+    reading = @reading(progress)
   }
 
   Pass { readings, leaks: @leaks(progress) }

@@ -5,10 +5,9 @@
 // A state is closed until the caller opens it by giving its row. A closed state keeps whatever
 // flows into it, so the work is only done where there's probability.
 
-import math { exact_sum }
-import ./amounts { Amount, Tally, greatest_drift }
+import ./amounts { Amount, Tally, greatest_drift, is_amount, total_of }
 import ./graph { Row }
-import ./poisson { Weight }
+import ./poisson { Weight, Weights }
 
 // The rate of the clock, how long it runs, and the mass that's too small to be worth following.
 pub data Plan { rate: Amount, duration: Amount, negligible: Amount }
@@ -45,6 +44,10 @@ type Stretch {
   dropped_mass: Amount = 0.0,
   dropped: Tally = Tally {},
 }
+  claim @states.size == @slots.size == @masses.size == @inflows.size == @tallies.size
+  claim every slot in @slots { slot.first_move <= slot.end_move <= @moves.size }
+  claim every move in @moves { move.to < @slots.size }
+  claim every closed in @closed { closed.slot < @slots.size }
 
 // Advances the chances, which are given by state number. `judge` is given a closed state and a
 // lower bound on the chance that it will hold at the end.
@@ -53,22 +56,35 @@ pub fn advance<E>(
   plan: Plan,
   judge: fn(Size, Amount) -> Verdict fails E,
 ) -> Outcome fails E {
-  var stretch = Stretch { plan }
-  for (state, chance) in chances {
-    slot = stretch.slot_of(state)
-    stretch.masses[slot] += chance
-  }
-
-  weights = poisson.weights(plan.rate * plan.duration, plan.negligible)
+  var stretch = Stretch.new(chances, plan)
+  weights = plan.weights()
   for weight in weights.by_ticks {
     if stretch.open_reached(weight.reached, judge) is some(rate) { return :outrun_by(rate) }
     stretch.tick(weight)
   }
 
-  :finished(stretch.spread(exact_sum(chances.map(((_, chance)) => chance)), weights.left_out))
+  :finished(stretch.spread(total_of(chances.map(((_, chance)) => chance)), weights.left_out))
+}
+
+fn Plan.weights(self) -> Weights {
+  prove is_amount(@rate * @duration)
+  poisson.weights(@rate * @duration, @negligible)
+}
+
+fn Stretch.new(chances: [(Size, Amount)], plan: Plan) -> Stretch {
+  var stretch = Stretch { plan }
+  for (state, chance) in chances {
+    slot = stretch.slot_of(state)
+    prove is_amount(stretch.masses[slot] + chance)
+    stretch.masses[slot] += chance
+  }
+
+  stretch
 }
 
 fn Stretch.slot_of(edit self, state: Size) -> Size {
+  claim old @slots.size <= @slots.size, old @closed.size <= @closed.size, result < @slots.size
+
   if @states.position(state) is some(slot) { return slot }
   slot = @slots.size
   @states.add(state)
@@ -88,16 +104,12 @@ fn Stretch.open_reached<E>(
 ) -> Amount? fails E {
   // Going backward skips what `open` adds, which has no mass yet.
   for at in reverse 0..@closed.size {
-    Closed { slot, until } = @closed[at]
-    chance = @masses[slot] * tick_chance
-    if @masses[slot] < @plan.negligible or chance < until { continue }
-
-    match judge(@states.key_at(slot), chance) {
+    (state, chance) = @due(at, tick_chance) else continue
+    match judge(state, chance) {
       :closed_until(greater) => @closed[at].until = greater
       :open(row) => {
         if row.exit_rate > @plan.rate { return row.exit_rate }
-        _ = @closed.swap_remove(at)
-        @open(slot, row)
+        @open(at, row)
       }
     }
   }
@@ -105,19 +117,37 @@ fn Stretch.open_reached<E>(
   none
 }
 
-fn Stretch.open(edit self, slot: Size, row: Row) {
-  require row.exit_rate <= @plan.rate
+// Returns a closed state and a lower bound on its chance, if it's time to ask about it.
+fn Stretch.due(self, at: Size, tick_chance: Amount) -> (Size, Amount)? {
+  require at < @closed.size
+
+  Closed { slot, until } = @closed[at]
+  chance = @masses[slot] * tick_chance
+  if @masses[slot] < @plan.negligible or chance < until { return none }
+  prove is_amount(chance)
+  (@states.key_at(slot), chance)
+}
+
+// Opens the state that's at this position among the closed ones.
+fn Stretch.open(edit self, at: Size, row: Row) {
+  require at < @closed.size, not (row.exit_rate > @plan.rate)
+
+  claim @closed.size >= old @closed.size - 1
+
+  slot = @closed.swap_remove(at).slot
 
   // A state with no way out acts as it did while it was closed, and the clock's rate may be zero.
-  if row.exit_rate == 0.0 { return }
+  if not (row.exit_rate > 0.0) { return }
 
   first_move = @moves.size
   for edge in row.edges {
     to = @slot_of(edge.to)
+    prove is_amount(edge.rate / @plan.rate)
     @moves.push(Move { to, share: edge.rate / @plan.rate })
   }
 
   stay = 1.0 - row.exit_rate / @plan.rate
+  prove is_amount(stay)
   @slots[slot] = Slot { exit_rate: row.exit_rate, stay, first_move, end_move: @moves.size }
 }
 
@@ -129,24 +159,36 @@ fn Stretch.tick(edit self, weight: Weight) {
 
     // Dropping these lets a state go quiet, and keeps slow subnormal numbers out of this loop.
     if mass < @plan.negligible {
+      prove is_amount(dropped_mass + mass)
       dropped_mass += mass
       continue
     }
 
     add_mass(edit @tallies[at], mass, weight)
+    prove is_amount(mass * slot.stay)
     @masses[at] = mass * slot.stay
-    for move in @moves[slot.first_move..slot.end_move] { @inflows[move.to] += mass * move.share }
+    for move in @moves[slot.first_move..slot.end_move] {
+      prove is_amount(@inflows[move.to] + mass * move.share)
+      @inflows[move.to] += mass * move.share
+    }
   }
 
   // Small flows are added up first, since each would be rounded if it were added to a large mass.
-  for at, edit mass in @masses { mass += replace(edit @inflows[at], 0.0) }
+  for at, edit mass in @masses {
+    inflow = replace(edit @inflows[at], 0.0)
+    prove is_amount(mass + inflow)
+    mass += inflow
+  }
+
   @dropped_mass = dropped_mass
   add_mass(edit @dropped, dropped_mass, weight)
 }
 
 // Until the stretch ends, a tally's time is a fraction of the duration.
 fn add_mass(edit tally: Tally, mass: Amount, weight: Weight) {
+  prove is_amount(tally.chance + mass * weight.at_end)
   tally.chance += mass * weight.at_end
+  prove is_amount(tally.time + mass * weight.time_share)
   tally.time += mass * weight.time_share
 }
 
@@ -158,16 +200,18 @@ fn Stretch.spread(self, mass: Amount, left_out: Amount) -> Spread {
 
   // The masses round the same way at every tick, so the times drift, as the chances do. The caller
   // rescales those.
-  total = exact_sum(@tallies.map(tally => tally.time)) + dropped_time
+  total = total_of(@tallies.map(tally => tally.time)) + dropped_time
   if not total.is_near(mass, greatest_drift) { panic("a stretch gained or lost time") }
   scale = if total > 0.0 { mass / total } else { 1.0 }
 
   var tallies = List<(Size, Tally)>(), fastest: Amount = 0.0
   for at, Tally { chance, time } in @tallies {
+    prove is_amount(time * scale * @plan.duration)
     tallies.push((@states.key_at(at), Tally { chance, time: time * scale * @plan.duration }))
     if chance >= @plan.negligible { fastest = max(fastest, @slots[at].exit_rate) }
   }
 
+  prove is_amount(@dropped.chance + unweighed), is_amount(dropped_time * scale * @plan.duration)
   dropped = Tally {
     chance: @dropped.chance + unweighed,
     time: dropped_time * scale * @plan.duration,

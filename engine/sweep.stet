@@ -2,7 +2,7 @@
 // fast as the states that hold probability then, so a fast state costs nothing once it has emptied.
 
 import math { ExactSum }
-import ./amounts { Amount, Tally, greatest_drift }
+import ./amounts { Amount, Tally, greatest_drift, is_amount }
 import ./graph
 import ./stretch { Plan, Spread, Verdict }
 
@@ -38,11 +38,7 @@ pub fn Sweep.new(negligible: Amount) -> Sweep {
 pub fn Sweep.advance_to<E>(edit self, stop: Amount, judge: fn(Size, Amount) -> Verdict fails E)
     fails E | TooStiff {
   while @now < stop {
-    rate = min(@fastest * headroom, F64.max_value())
-    end = if rate == 0.0 { stop } else { min(@now + ticks_per_stretch / rate, stop) }
-    if end <= @now { fail TooStiff { time: @now, rate: @fastest } }
-
-    plan = Plan { rate, duration: end - @now, negligible: @negligible }
+    (plan, end) = @next_stretch(stop)
     match stretch.advance(@chances(), plan, judge) {
       :outrun_by(exit_rate) => @fastest = exit_rate
       :finished(spread) => {
@@ -52,6 +48,16 @@ pub fn Sweep.advance_to<E>(edit self, stop: Amount, judge: fn(Size, Amount) -> V
       }
     }
   }
+}
+
+// Returns the next stretch's plan, and the time when it ends.
+fn Sweep.next_stretch(self, stop: Amount) -> (Plan, Amount) fails TooStiff {
+  rate = min(@fastest * headroom, F64.max_value())
+  end = if rate == 0.0 { stop } else { min(@now + ticks_per_stretch / rate, stop) }
+  if end <= @now { fail TooStiff { time: @now, rate: @fastest } }
+
+  prove is_amount(rate), is_amount(end - @now)
+  (Plan { rate, duration: end - @now, negligible: @negligible }, end)
 }
 
 fn Sweep.chances(self) -> List<(Size, Amount)> {
@@ -87,6 +93,10 @@ fn Sweep.rescale(edit self) {
   total = sum.value()
   if not total.is_near(1.0, greatest_drift) { panic("a stretch gained or lost probability") }
 
+  prove total > 0.0, is_amount(@dropped.chance / total)
   @dropped.chance /= total
-  for _, edit tally in @tallies { tally.chance /= total }
+  for _, edit tally in @tallies {
+    prove is_amount(tally.chance / total)
+    tally.chance /= total
+  }
 }
