@@ -6,7 +6,7 @@
 
 pub module
 
-// This has the prover show that no amount in the engine is ever negative, and no index out of range.
+// So it's proved that no amount is ever negative, and that no index is out of range.
 must only panic explicitly
 
 import math { ExactSum }

@@ -33,21 +33,35 @@ type Closed { slot: Size, until: F64 }
 
 type Stretch {
   plan: Plan,
-  // A state's position here is its slot, which indexes the next four lists.
+  // A state's position here is its slot, which indexes the next five lists.
   states: Set<Size> = Set(),
   slots: List<Slot> = [],
-  masses: List<Amount> = [],
-  inflows: List<Amount> = [],
+  // A slot's mass is what it kept at the last tick, plus what flowed in. Small flows are added up
+  // apart from what's kept, since each would be rounded if it joined a large mass by itself. These
+  // are amounts by a claim, which unlike a `where` costs the inner loop nothing.
+  kept: List<F64> = [],
+  inflows: List<F64> = [],
+  next_inflows: List<F64> = [],
   tallies: List<Tally> = [],
   moves: List<Move> = [],
   closed: List<Closed> = [],
   dropped_mass: Amount = 0.0,
   dropped: Tally = Tally {},
 }
-  claim @states.size == @slots.size == @masses.size == @inflows.size == @tallies.size
+  claim @states.size
+    == @slots.size
+    == @kept.size
+    == @inflows.size
+    == @next_inflows.size
+    == @tallies.size
+  claim are_amounts(@kept), are_amounts(@inflows), are_amounts(@next_inflows)
   claim every slot in @slots { slot.first_move <= slot.end_move <= @moves.size }
   claim every move in @moves { move.to < @slots.size }
   claim every closed in @closed { closed.slot < @slots.size }
+
+spec fn are_amounts(values: [F64]) -> Bool {
+  every value in values { is_amount(value) }
+}
 
 // Advances the chances, which are given by state number. `judge` is given a closed state and a
 // lower bound on the chance that it will hold at the end.
@@ -75,8 +89,8 @@ fn Stretch.new(chances: [(Size, Amount)], plan: Plan) -> Stretch {
   var stretch = Stretch { plan }
   for (state, chance) in chances {
     slot = stretch.slot_of(state)
-    prove is_amount(stretch.masses[slot] + chance)
-    stretch.masses[slot] += chance
+    prove is_amount(stretch.kept[slot] + chance)
+    stretch.kept[slot] += chance
   }
 
   stretch
@@ -89,8 +103,9 @@ fn Stretch.slot_of(edit self, state: Size) -> Size {
   slot = @slots.size
   @states.add(state)
   @slots.push(Slot {})
-  @masses.push(0.0)
+  @kept.push(0.0)
   @inflows.push(0.0)
+  @next_inflows.push(0.0)
   @tallies.push(Tally {})
   @closed.push(Closed { slot, until: 0.0 })
   slot
@@ -122,8 +137,10 @@ fn Stretch.due(self, at: Size, tick_chance: Amount) -> (Size, Amount)? {
   require at < @closed.size
 
   Closed { slot, until } = @closed[at]
-  chance = @masses[slot] * tick_chance
-  if @masses[slot] < @plan.negligible or chance < until { return none }
+  mass = @kept[slot] + @inflows[slot]
+  prove is_amount(mass)
+  chance = mass * tick_chance
+  if mass < @plan.negligible or chance < until { return none }
   prove is_amount(chance)
   (@states.key_at(slot), chance)
 }
@@ -153,9 +170,17 @@ fn Stretch.open(edit self, at: Size, row: Row) {
 
 // Adds the present distribution to the tallies, and then moves it on by one tick.
 fn Stretch.tick(edit self, weight: Weight) {
+  // This spares the loops a test of each index.
+  if not (@slots.size == @kept.size == @inflows.size == @next_inflows.size == @tallies.size) {
+    never
+  }
+
   var dropped_mass = @dropped_mass
   for at, slot in @slots {
-    mass = replace(edit @masses[at], 0.0)
+    invariant are_amounts(@kept), are_amounts(@inflows), are_amounts(@next_inflows)
+
+    mass = replace(edit @kept[at], 0.0) + replace(edit @inflows[at], 0.0)
+    prove is_amount(mass)
 
     // Dropping these lets a state go quiet, and keeps slow subnormal numbers out of this loop.
     if mass < @plan.negligible {
@@ -166,20 +191,16 @@ fn Stretch.tick(edit self, weight: Weight) {
 
     add_mass(edit @tallies[at], mass, weight)
     prove is_amount(mass * slot.stay)
-    @masses[at] = mass * slot.stay
+    @kept[at] = mass * slot.stay
     for move in @moves[slot.first_move..slot.end_move] {
-      prove is_amount(@inflows[move.to] + mass * move.share)
-      @inflows[move.to] += mass * move.share
+      invariant are_amounts(@next_inflows)
+
+      prove is_amount(@next_inflows[move.to] + mass * move.share)
+      @next_inflows[move.to] += mass * move.share
     }
   }
 
-  // Small flows are added up first, since each would be rounded if it were added to a large mass.
-  for at, edit mass in @masses {
-    inflow = replace(edit @inflows[at], 0.0)
-    prove is_amount(mass + inflow)
-    mass += inflow
-  }
-
+  swap(edit @inflows, edit @next_inflows)
   @dropped_mass = dropped_mass
   add_mass(edit @dropped, dropped_mass, weight)
 }
