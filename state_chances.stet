@@ -281,7 +281,7 @@ pub fn Snapshot.reward(self, rate_of: fn(State) -> F64) -> Reward fails BadRewar
 
   // A proof can't follow the exact sum.
   tested claim if succeeds { not result.counted.is_nan() }
-  tested claim if succeeds and @visits.all(visit => rate_of(visit.state) >= 0.0) {
+  tested claim if succeeds and (every visit in @visits { rate_of(visit.state) >= 0.0 }) {
     result.counted >= 0.0
   }
 

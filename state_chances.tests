@@ -245,3 +245,32 @@ test "the bounds hold a chance that's too small to be followed, and all of its t
   expect snapshot.reward(_ => 1.0).missing_time >= least * (time - 1.0)
   expect model.first_arrival([time], state => state == 2)[0].chance.high >= least
 }
+
+test "a tolerance that's small enough finds a rare chance, beside a far greater rate" {
+  rare_rate = each(1e-20, 1e-100, 1e-270)
+  var model = Model<Int>.new(0, fork(_, rare_rate))
+  snapshot = model.at([1.0, 1e3], Limits { tolerance: rare_rate * 1e-12 })[1]
+  Bounds { low, high } = snapshot.chance(state => state == 2)
+  expect snapshot.meets_tolerance
+  expect (low / rare_rate).is_near(1.0, 1e-11) and (high / rare_rate).is_near(1.0, 1e-11)
+}
+
+// A walk either way from zero, with a bad rate at each end.
+fn ledge(place: Int) -> List<Transition<Int>> {
+  if place.abs() == 30 { return [Transition { to: 0, rate: -F64(place + 31) }] }
+  fair_game(place)
+}
+
+test "a bad rate that's far from the start is refused, and the latest one is named" {
+  var model = Model<Int>.new(0, ledge)
+  expect model.at([1.0])[0].meets_tolerance
+  for side in [1, -1] {
+    _ = model.first_arrival([500.0], place => place == -side) catch BadRate { rate } {
+      expect rate == -F64(30 * side + 31)
+    }
+
+    expect model.last_refused() == (30 * side, 0)
+  }
+}
+
+expect Limits {} == Limits { tolerance: 1e-9, max_states: 1_000_000 }

@@ -120,6 +120,17 @@ fn Graph.listing_of(edit self, from: Size, transitions: [Transition<State>]) -> 
     every transition in transitions { transition.rate >= 0.0 and transition.rate.is_finite() }
   }
 
+  // No transition is lost, however small its rate.
+  claim if result is :listed(listed) {
+    every transition in transitions {
+      transition.rate == 0.0 or transition.to == @state(from) or any edge in listed.edges {
+        edge.rate == transition.rate
+          and edge.to < @listings.size
+          and @state(edge.to) == transition.to
+      }
+    }
+  }
+
   var row = Row {}
   for Transition { to, rate } in transitions {
     // Neither of these changes any chance, and a loop's rate would only speed up the clock.

@@ -131,3 +131,11 @@ test "a scout explores the leaks that reach the bar and no others, and a measure
   expect search.region.explored.keys() == [0, 3, 2]
   expect leaks.map(leak => leak.state) == [1]
 }
+
+test "earlier times, in any order, don't change which states are explored" {
+  var states = Graph<Int>.new(0)
+  alone = run(edit states, queue, _ => false, [20.0], 1e-6, 1000)
+  times: List<Amount> = each([20.0, 0.0, 0.5], [0.5, 20.0, 0.0])
+  together = run(edit states, queue, _ => false, times, 1e-6, 1000)
+  expect together.explored_count == alone.explored_count
+}

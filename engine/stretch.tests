@@ -1,3 +1,5 @@
+import sim
+import tasks
 import ./graph { Edge }
 
 fn only_to(state: Size, rate: Amount) -> Verdict {
@@ -59,4 +61,22 @@ test "a state that has emptied no longer sets the pace" {
   })
 
   expect spread.fastest == 0.5
+}
+
+test "a stretch that loses mass isn't rescaled as if that were rounding" {
+  leaky = Row { edges: [Edge { to: 1, rate: 1.0 }], exit_rate: 1.0001 }
+  plan = Plan { rate: 2.0, duration: 1.0, negligible: 1e-30 }
+  sim.allow_panics(1)
+  expect tasks.isolated(() => {
+    advance([(0, 1.0)], plan, (state, _) => :open(if state == 0 { leaky } else { Row {} }))
+  }) fails tasks.StopReport { .. }
+}
+
+test "the times add up, however the masses round" {
+  plan = Plan { rate: 1.1, duration: 3000.0, negligible: 1e-30 }
+  spread = spread_from_zero(plan, (state, _) => {
+    :open(Row { edges: List.filled(100, Edge { to: 1 - state, rate: 0.01 }), exit_rate: 1.0 })
+  })
+
+  expect spread.tallies.sum(((_, tally)) => tally.time).is_near(3000.0, 2e-12)
 }

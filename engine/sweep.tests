@@ -1,3 +1,5 @@
+import sim
+import tasks
 import ./graph { Edge, Row }
 
 // State n leaves for state n + 1 at the nth rate, and the state after those has no way out.
@@ -59,4 +61,21 @@ test "mass that one stretch drops misses the time of every later one" {
 
   expect sweep.dropped.chance > 1e-3
   expect (sweep.tallies.values().sum(tally => tally.time) + sweep.dropped.time).is_near(20.0, 1e-12)
+}
+
+test "a high rate late in the day is followed, if the time's precision allows" {
+  var sweep = Sweep.new(1e-30)
+  sweep.now = 1e6
+  sweep.advance_to(2e6, (state, _) => line([1e12], state))
+  expect sweep.tallies[1].chance == 1.0
+}
+
+test "chances that no longer add up to one aren't rescaled as if that were rounding" {
+  var sweep = Sweep.new(1e-30)
+  sweep.dropped.chance = 2e-6
+  sim.allow_panics(1)
+  expect tasks.isolated(() => {
+    var drifted = copy sweep
+    drifted.rescale()
+  }) fails tasks.StopReport { .. }
 }

@@ -6,7 +6,7 @@ import state_chances { Bounds, Limits, Model, Snapshot, Transition }
 const state_count = 6
 const rates = [0.0, 1e-7, 0.01, 0.5, 1.0, 3.0, 40.0]
 const times = [4.0, 0.0, 0.03, 60.0, 1.0]
-const tolerances = [0.3, 1e-3, 1e-12]
+const tolerances = [0.3, 1e-3, 1e-12, 1e-100]
 
 // This allows for the rounding of a million steps. It's a fraction of each value, since what's
 // dropped as negligible is far smaller than the rounding of a value near one.
@@ -17,7 +17,7 @@ const underflow = 1e-290
 
 type State = Int where 0 <= it < state_count
 type RateChoice = Int where 0 <= it < 7
-type ToleranceChoice = Int where 0 <= it < 3
+type ToleranceChoice = Int where 0 <= it < 4
 data Arrow { from: State, to: State, rate: RateChoice }
 
 // Arrows add to the rates and to the work of each step, so a thousand would take minutes.
