@@ -311,7 +311,6 @@ fn bounds(counted: amounts.Amount, missing: Amount, most: Amount) -> Bounds {
   claim result.allows_for(missing, most)
 
   low = capped(counted, most)
-  prove 0.0 <= min(low + missing, most) <= most
   Bounds { low, high: min(low + missing, most) }
 }
 

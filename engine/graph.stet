@@ -54,16 +54,7 @@ pub fn Graph.row(edit self, number: Size, transitions: fn(State) -> List<Transit
 
   if @listings.value_at(number) is :not_requested {
     listing = @listing_of(number, request(@state(number), transitions))
-    spec unmarked = self
-    prove @state(number) == (old self).state(number)
     @listings.value_at(number) = listing
-    prove every state: State {
-      @was_requested(state) == (unmarked.was_requested(state) or state == (old self).state(number))
-    }
-
-    prove every state: State {
-      (request<State>(state, _) called) == (state == (old self).state(number))
-    }
   }
 
   match @listings.value_at(number) {

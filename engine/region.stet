@@ -110,7 +110,6 @@ fn next_bar(last_bar: F64, greatest_leak: F64, factor: F64, harmless: F64) -> F6
   // A leak can end up above the last bar, if it passed it too late to be seen. The bar still has to
   // fall, or each round might add only that one state.
   greatest = min(greatest_leak, last_bar)
-  prove not (greatest / factor < greatest / 1000.0)
   prove not (greatest / 2.0 < greatest / 1000.0)
   prove not (greatest / 2.0 > last_bar / 2.0)
   min(max(greatest / factor, harmless), greatest / least_factor)

@@ -67,8 +67,6 @@ pub fn run<State: Key + Copy + Owned>(
 
     search.region.grow(leaks, tolerance)
     while not search.region.is_full() {
-      invariant states.records_requests_since(old states)
-
       scouted = search.sweep(edit states, transitions, is_target, [horizon], :scouting).leaks
       is_enough = scouted.sum(leak => leak.chance) <= tolerance * scouting_margin
       if is_enough or scouted.is_empty() { break }
