@@ -48,10 +48,14 @@ Both questions take `Limits { tolerance: 1e-9, max_states: 1_000_000 }` as a las
 those are the defaults. **Reaching `max_states` isn't a failure:** the bounds are just wider, and the
 snapshot's `meets_tolerance` is false. For a rare event, set the tolerance well below its chance.
 
+States are explored in rounds, greatest leaks first. On small drawn chains at the state limit, the
+remainder is typically 6% above that of taking one greatest leak at a time, and now and then several
+times as great. NOTES.md has the figures.
+
 A question fails with `BadQuestion` if a time or a limit makes no sense, and with `BadRate` if a rate
 is negative or isn't finite, in which case `model.last_refused()` gives the two states. `TooStiff`
-means that a step would be lost in the rounding of the time. A reward fails with `BadReward` if its
-rate isn't finite.
+means that a step would be lost in the rounding of the time. A reward fails with `BadReward` if a
+state's rate isn't finite, or if what the state earns is beyond an F64.
 
 ## Cost and rounding
 The method is uniformization, which takes about one step for each jump that the fastest likely state
@@ -59,7 +63,8 @@ would make in the time asked for. **Nothing limits the number of steps,** so don
 change as a huge rate. A model that comes to rest can be asked about any time, however far off.
 
 Each step visits the states that hold probability, and can add about 1e-16 of rounding to a chance,
-which the bounds don't include. Each snapshot keeps its own list of states. These times are from
+which the bounds don't include. It's more where many large flows meet in one state: 3e-15 was
+measured with 3,000 of them. Each snapshot keeps its own list of states. These times are from
 bench/main.stet, on one core:
 
 | Model | States | Time |
@@ -72,20 +77,41 @@ bench/main.stet, on one core:
 
 ## What's proved, checked and tested
 **Proved,** for the few types of state that this project uses, and for calls that return:
-- A question fails with `BadQuestion` exactly when a time or a limit is out of range. If it succeeds,
-  there's one answer for each time, labeled with that time.
-- The explored set never exceeds `max_states`, and `meets_tolerance` is true exactly when the
-  remainder is within the tolerance. That only explored states are requested is only tested.
-- The store of transitions requests a state only if it hasn't before, and never forgets that it has.
-  Its check never passes a list that has a negative, infinite or NaN rate. That the rest of the package
-  always goes through that store is only tested.
-- The bounds from `snapshot.chance` are never out of order or above one.
+- **Questions.** One fails with `BadQuestion` exactly when a time or a limit is out of range. If it
+  succeeds, there's one answer for each time, labeled with that time. That it doesn't fail needlessly
+  with `BadRate` or `TooStiff` is only tested.
+- **Never negative.** No arithmetic in the package makes a negative chance or time, and no index is
+  out of range. In a snapshot, each chance is from 0 to 1, and each time is from 0 to the snapshot's.
+  The upper limits hold because answers are capped there. NaNs and exact sums are checked, as below.
+- **Bounds.** Those from `chance` and `time_in`, and an arrival's `chance` and `wait`, are in order and
+  in the same ranges. `high` is `low` plus what's left out, up to the top of the range. That `low`
+  is the right sum is only tested.
+- **Rewards.** One is refused exactly when a state's rate or earnings aren't finite, and otherwise
+  reports the snapshot's missing time. Its `counted` is only tested, for its sign too.
+- **At most once.** Across all of a Model's questions, even those that fail, its store requests no
+  state twice. That nothing calls your function except through the store is only tested.
+- **Rates.** The store never passes a list that has a negative, infinite or NaN rate, and keeps every
+  transition that has a positive rate and leads to another state.
+- **The state limit.** The explored set never exceeds `max_states`, and the step that requests a state
+  only does so for an explored one. `meets_tolerance` is true exactly when the remainder is within
+  the tolerance. That the tolerance is met unless the limit is reached is only tested.
+- **Where states are spent.** A state is explored only once the leak that was found for it reaches
+  the round's bar. A round begins with the known leaks that do, and passes none over for a smaller
+  one. Each bar is at most half of the last, and at least a thousandth of the greatest known leak, or
+  of the last bar if that's lower. Finding the leaks is only tested.
+- **Parts of the remainder.** Inside the engine, it's never less than what was dropped as negligible,
+  or than any one unexplored state's share. The time that's dropped covers each later stretch in
+  full. That the remainder is the whole sum of these is only tested.
 
 **Checked as it runs,** with a panic if a bug ever broke them:
-- No chance, time or remainder is negative.
-- Every few thousand steps, the chances and the remainder add up to within 1e-6 of one. They're then
-  rescaled, so that rounding can't build up in the total.
+- No chance or time in an answer is a NaN, and no exact sum of chances or times is negative.
+- Every few thousand steps, the chances and the remainder add up to within 1e-6 of one, and the times
+  add up as nearly. Both are then rescaled, so that rounding can't build up in the totals.
+- A few facts that the proofs assume, such as that a state's number is known. `stet prove -v` lists
+  these panics.
 
-**Only tested:** that the numbers are right and the bounds hold the truth, against textbook formulas
-and against a matrix exponential on generated chains; that the tolerance is met unless the state
-limit is; and that the greatest leaks are explored first.
+**Only tested,** besides what's named above:
+- That the numbers are right and the bounds hold the truth, against textbook formulas and against a
+  matrix exponential on generated chains. That comparison is in proportion to each value, so it
+  covers chances that are far below the tolerance.
+- How near the rounds come to taking one greatest leak at a time, on a fixed sample of chains.
