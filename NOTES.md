@@ -11,7 +11,7 @@
   new state would be far too slow. Rule 6 says how. Within a round, states are taken in the order
   that they pass the bar, so the last ones aren't always the best, and no ratio to taking one
   greatest leak at a time holds for every model. On drawn chains with limits of 3 to 40 states, the
-  remainder is typically 6% greater. It's over twice as great in 1 to 3 of 100, and 12 times at the
+  remainder averages 6% greater. It's over twice as great in 1 to 3 of 100, and 12 times at the
   worst seen. Is that near enough? Never lowering the bar by more than 2 brought the worst to about
   2 on one sample, but takes up to ten times the rounds, so it wasn't done.
 

@@ -49,7 +49,7 @@ those are the defaults. **Reaching `max_states` isn't a failure:** the bounds ar
 snapshot's `meets_tolerance` is false. For a rare event, set the tolerance well below its chance.
 
 States are explored in rounds, greatest leaks first. On small drawn chains at the state limit, the
-remainder is typically 6% above that of taking one greatest leak at a time, and now and then several
+remainder averages 6% above that of taking one greatest leak at a time, and now and then several
 times as great. NOTES.md has the figures.
 
 A question fails with `BadQuestion` if a time or a limit makes no sense, and with `BadRate` if a rate
