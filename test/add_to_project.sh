@@ -1,7 +1,7 @@
 #!/bin/sh
-# Does what a new user does: adds the package to an empty project, and runs README.md's example.
-#
-# `stet add` checks the package for itself, and can reject what `stet prove` accepts here.
+# Does what a new user does: adds the package to an empty project, runs README.md's example, and
+# releases a program of their own. Each of those checks the package again, and can reject what
+# `stet prove` accepts here.
 set -eu
 
 package=$PWD
@@ -31,3 +31,41 @@ awk '/^```$/ { exit } is_code { print } /^```stet$/ { is_code = 1 }' "$package/R
 stet build -o "$scratch/example"
 printed=$("$scratch/example")
 [ "$printed" = "$(printf '%s\n' 0.0253 1.4020 34.7613 0.0606)" ] || fail "the example printed $printed"
+
+# Generic code is checked for each type of state, so this makes every call with several. Its `must`
+# line has the release prove the package's guards for them.
+cat > src/main.stet << 'END'
+must only panic explicitly
+
+import local/state_chances { Limits, Model, Transition }
+
+data Room { floor: Int, name: Text }
+type Machine = up | down
+
+fn swap_between<State: Key + Copy + Owned>(
+  state: State,
+  first: State,
+  second: State,
+) -> List<Transition<State>> {
+  [Transition { to: if state == first { second } else { first }, rate: 1.0 }]
+}
+
+fn ask_everything<State: Key + Copy + Owned>(first: State, second: State) {
+  var model = Model<State>.new(first, swap_between<State>(_, first, second))
+  for snapshot in model.at([1.0], Limits {}) {
+    _ = snapshot.chance(state => state == second)
+    _ = snapshot.time_in(state => state == second)
+    _ = snapshot.reward(_ => 1.0)
+  }
+
+  _ = model.first_arrival([1.0], state => state == second, Limits {})
+  _ = model.last_refused()
+}
+
+fn main() {
+  ask_everything<Text>("a", "b")
+  ask_everything<Machine>(:up, :down)
+  ask_everything<Room>(Room { floor: 0, name: "hall" }, Room { floor: 1, name: "attic" })
+}
+END
+stet release
