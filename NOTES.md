@@ -33,6 +33,7 @@
      most 1.5% of the chains, and never over 10 times. Meeting a tolerance takes at most a quarter
      more states in all.
 7. A rate or a time that makes no sense is refused, and never turned into an answer.
+8. The package can be added to a new project without an error.
 
 ## Other rules
 - A transition to the same state, or with a rate of zero, is ignored. Two to the same state add up.

@@ -115,3 +115,5 @@ bench/main.stet, on one core:
   matrix exponential on generated chains. That comparison is in proportion to each value, so it
   covers chances that are far below the tolerance.
 - How near the rounds come to taking one greatest leak at a time, on a fixed sample of chains.
+- That the package can be added to a new project without an error, and that the example above runs
+  there.

@@ -147,14 +147,14 @@ fn Model.snapshots(
   claim before graph.request<State>(state, _) { graph.is_first_request(state, old @states) }
   claim @states.records_requests_since(old @states)
 
-  checked_times = check_question(times, limits)
+  checked = check_question(times, limits)
   findings = search.run(
     edit @states,
     @transitions,
     is_target,
-    checked_times,
-    limits.tolerance,
-    limits.max_states,
+    checked.times,
+    checked.tolerance,
+    checked.max_states,
   ) catch BadEdge { from, to, rate } {
     @refused = (from, to)
     fail BadRate { rate }
@@ -162,7 +162,7 @@ fn Model.snapshots(
 
   List.filled_by(times.size, at => {
     Reading { tallies, remainder } = findings.readings[at]
-    time = capped(checked_times[at], F64.max_value())
+    time = capped(checked.times[at], F64.max_value())
     Snapshot {
       time,
       visits: tallies.map(((number, tally)) => Visit<State> {
@@ -198,10 +198,19 @@ spec fn makes_sense(times: [F64], limits: Limits) -> Bool {
     and every time in times { 0.0 <= time <= F64.max_value() }
 }
 
-fn check_question(times: [F64], limits: Limits) -> List<amounts.Amount> fails BadQuestion {
+// What the search requires of a question is in these types, since `stet add` doesn't find it in the
+// claims of `check_question`.
+data CheckedQuestion { times: List<amounts.Amount>, tolerance: amounts.Amount, max_states: Limit }
+type Limit = Int where it >= 1
+
+fn check_question(times: [F64], limits: Limits) -> CheckedQuestion fails BadQuestion {
   claim succeeds == makes_sense(times, limits)
   claim if succeeds {
-    result.size == times.size and every at, time in result { time == times[at] }
+    result.times.size == times.size and every at, time in result.times { time == times[at] }
+  }
+
+  claim if succeeds {
+    result.tolerance == limits.tolerance and result.max_states == limits.max_states
   }
 
   if not (0.0 < limits.tolerance < 1.0) { fail :tolerance(limits.tolerance) }
@@ -213,7 +222,7 @@ fn check_question(times: [F64], limits: Limits) -> List<amounts.Amount> fails Ba
     checked.push(time)
   }
 
-  checked
+  CheckedQuestion { times: checked, tolerance: limits.tolerance, max_states: limits.max_states }
 }
 
 // Where the model may be at one time. A path counts only if it has stayed among the explored
