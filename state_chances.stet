@@ -13,6 +13,7 @@ import math { ExactSum }
 import ./engine/amounts { total_of }
 import ./engine/graph { BadEdge, Graph }
 import ./engine/search { Reading }
+import ./engine/steps
 import ./engine/sweep
 
 // An F64 that's finite and isn't negative, and so isn't a NaN either.
@@ -36,15 +37,20 @@ pub BadRate is Shown {
 // `TooStiff { time, rate }`: steps at that rate would be lost in the rounding of that time.
 pub type TooStiff = sweep.TooStiff
 
-// When to stop exploring. The limits apply to each question separately.
+// `TooManySteps { max_steps }`: the question needs more steps than that limit allows.
+pub type TooManySteps = steps.TooManySteps
+
+// When to stop. The limits apply to each question separately.
 pub data Limits {
   // The probability that an answer may leave out, which is above 0 and below 1.
   tolerance: F64 = 1e-9,
   // The most states to explore, even if that leaves out more than the tolerance.
   max_states: Int = 1_000_000,
+  // The most steps to take. A question that needs more fails with `TooManySteps`.
+  max_steps: Int? = none,
 }
 
-pub type BadQuestion = time(F64) | tolerance(F64) | max_states(Int)
+pub type BadQuestion = time(F64) | tolerance(F64) | max_states(Int) | max_steps(Int)
 
 pub BadQuestion is Shown {
   fn text(self) -> Text {
@@ -52,6 +58,7 @@ pub BadQuestion is Shown {
       :time(time) => "a time has to be finite and 0 or more, but one is {time}"
       :tolerance(tolerance) => "the tolerance has to be above 0 and below 1, but it's {tolerance}"
       :max_states(count) => "max_states has to be 1 or more, but it's {count}"
+      :max_steps(count) => "max_steps has to be 1 or more, but it's {count}"
     }
   }
 }
@@ -77,7 +84,7 @@ pub fn Model.new(
 
 // Returns a snapshot for each of the times, which may be in any order.
 pub fn Model.at(edit self, times: [F64], limits: Limits = Limits {}) -> List<Snapshot<State>>
-    fails BadQuestion | BadRate | TooStiff {
+    fails BadQuestion | BadRate | TooStiff | TooManySteps {
   claim (fails BadQuestion) == not makes_sense(times, limits)
   claim if succeeds { result.size == times.size }
   claim if succeeds {
@@ -98,7 +105,7 @@ pub fn Model.first_arrival(
   times: [F64],
   is_target: fn(State) -> Bool,
   limits: Limits = Limits {},
-) -> List<Arrival<State>> fails BadQuestion | BadRate | TooStiff {
+) -> List<Arrival<State>> fails BadQuestion | BadRate | TooStiff | TooManySteps {
   claim (fails BadQuestion) == not makes_sense(times, limits)
   claim if succeeds { result.size == times.size }
   claim if succeeds {

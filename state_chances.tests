@@ -273,4 +273,61 @@ test "a bad rate that's far from the start is refused, and the latest one is nam
   }
 }
 
-expect Limits {} == Limits { tolerance: 1e-9, max_states: 1_000_000 }
+expect Limits {} == Limits { tolerance: 1e-9, max_states: 1_000_000, max_steps: none }
+
+fn pair(state: Int) -> List<Transition<Int>> {
+  [Transition { to: 1 - state, rate: F64(1 + state) }]
+}
+
+// State n leaves for state n + 1 at the nth rate, and the state after those has no way out.
+fn line(state: Int, rates: List<F64>) -> List<Transition<Int>> {
+  counter(state, rates.get(state) else 0.0)
+}
+
+fn never_asked(_state: Int) -> List<Transition<Int>> { panic("a state was requested needlessly") }
+
+const million_steps = Limits { max_steps: 1_000_000 }
+
+test "a time that's too far off runs out of steps, and the model can still be asked" {
+  var model = Model<Int>.new(0, pair), fresh = Model<Int>.new(0, pair)
+  expect model.at([1e18], million_steps) fails TooManySteps { max_steps: 1_000_000 }
+
+  // The question that failed has requested both states.
+  model.transitions = never_asked
+  snapshots = model.at([1.0], million_steps)
+  expect snapshots[0].chance(state => state == 1).low.to_fixed(10) == "0.3167376439"
+  expect snapshots == fresh.at([1.0])
+}
+
+test "a rate that's too high runs out of steps, for the chances and for a first arrival" {
+  var model = Model<Int>.new(0, line(_, [1.0, 1.7e308]))
+  expect model.at([1.0], million_steps) fails TooManySteps { max_steps: 1_000_000 }
+  expect model.first_arrival([1.0], state => state == 2, million_steps) fails TooManySteps {
+    max_steps: 1_000_000,
+  }
+}
+
+test "a model that comes to rest needs few steps, however far off the time" {
+  var model = Model<Int>.new(0, line(_, [1.0]))
+  snapshot = model.at([1e18], million_steps)[0]
+  expect snapshot.chance(state => state == 1).low.to_fixed(10) == "1.0000000000"
+}
+
+test "a step limit below 1 is refused before any state is requested" {
+  var model = Model<Int>.new(0, never_asked)
+  limits = Limits { max_steps: each(0, -1) }
+  times: List<F64> = each([1.0], [0.0], [])
+  expect model.at(times, limits) fails BadQuestion.max_steps(_)
+  expect model.first_arrival(times, state => state == 1, limits) fails BadQuestion.max_steps(_)
+}
+
+test "time zero needs no steps, and a later time can need more than a small limit" {
+  var model = Model<Int>.new(0, pair)
+  expect model.at([0.0], Limits { max_steps: 1 })[0].chance(state => state == 0)
+    == Bounds { low: 1.0, high: 1.0 }
+
+  expect model.at([1000.0], Limits { max_steps: 100 }) fails TooManySteps { max_steps: 100 }
+}
+
+expect "{TooManySteps { max_steps: 100 }}"
+  == "the question needs more steps than max_steps, which is 100"
