@@ -14,6 +14,7 @@ import ./engine/amounts { total_of }
 import ./engine/graph { BadEdge, Graph }
 import ./engine/search { Reading }
 import ./engine/steps
+import ./engine/stretch
 import ./engine/sweep
 
 // An F64 that's finite and isn't negative, and so isn't a NaN either.
@@ -95,6 +96,11 @@ pub fn Model.at(edit self, times: [F64], limits: Limits = Limits {}) -> List<Sna
   claim before graph.request<State>(state, _) { graph.is_first_request(state, old @states) }
   claim @states.records_requests_since(old @states)
 
+  // No more steps are taken than the limit allows, and it's only blamed once they've all been
+  // taken.
+  claim keeps_to(limits.max_steps)
+  claim if fails TooManySteps(_) { limits.max_steps == stretch.steps_taken() }
+
   @snapshots(times, _ => false, limits)
 }
 
@@ -122,6 +128,9 @@ pub fn Model.first_arrival(
   claim before graph.request<State>(state, _) { graph.is_first_request(state, old @states) }
   claim @states.records_requests_since(old @states)
 
+  claim keeps_to(limits.max_steps)
+  claim if fails TooManySteps(_) { limits.max_steps == stretch.steps_taken() }
+
   var arrivals = List<Arrival<State>>()
   for stopped in take @snapshots(times, is_target, limits) {
     chance = stopped.chance(is_target)
@@ -144,7 +153,7 @@ fn Model.snapshots(
   times: [F64],
   is_target: fn(State) -> Bool,
   limits: Limits,
-) -> List<Snapshot<State>> {
+) -> List<Snapshot<State>> fails BadQuestion | BadRate | TooStiff | TooManySteps {
   claim (fails BadQuestion) == not makes_sense(times, limits)
   claim if succeeds { result.size == times.size }
   claim if succeeds {
@@ -153,6 +162,9 @@ fn Model.snapshots(
 
   claim before graph.request<State>(state, _) { graph.is_first_request(state, old @states) }
   claim @states.records_requests_since(old @states)
+
+  claim keeps_to(limits.max_steps)
+  claim if fails TooManySteps(_) { limits.max_steps == stretch.steps_taken() }
 
   checked = check_question(times, limits)
   findings = search.run(
@@ -199,9 +211,14 @@ spec fn Bounds.allows_for(self, missing: F64, most: F64) -> Bool {
   0.0 <= @low <= @high <= most and @high == min(@low + missing, most)
 }
 
+spec fn keeps_to(max_steps: Int?) -> Bool {
+  if max_steps is some(most) { stretch.steps_taken() <= max(most, 0) }
+}
+
 spec fn makes_sense(times: [F64], limits: Limits) -> Bool {
   0.0 < limits.tolerance < 1.0
     and limits.max_states >= 1
+    and (if limits.max_steps is some(most) { most >= 1 })
     and every time in times { 0.0 <= time <= F64.max_value() }
 }
 

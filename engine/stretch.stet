@@ -205,6 +205,9 @@ fn Stretch.tick(edit self, weight: Weight) {
   add_mass(edit @dropped, dropped_mass, weight)
 }
 
+// The steps that have been taken so far, by the call that a claim is about.
+pub spec fn steps_taken() -> Int { Stretch.tick.calls.size }
+
 // Until the stretch ends, a tally's time is a fraction of the duration.
 fn add_mass(edit tally: Tally, mass: Amount, weight: Weight) {
   prove is_amount(tally.chance + mass * weight.at_end)
