@@ -33,7 +33,7 @@ demo/main.stet is a longer example, with a record as its state.
 ## Calls
 | Call | What it gives |
 |-|-|
-| `Model.new(start, transitions)` | A model. A state is any value that can be a Map's key. `transitions` is a named function, which may have some arguments filled in, as in `queue(_, settings)`. |
+| `Model.new(start, transitions)` | A model. A state is any value that can be a Map's key, so it can't hold a float. `transitions` is a named function, which may have some arguments filled in, as in `queue(_, settings)`. |
 | `model.at(times)` | A `Snapshot` for each time. Asking for several at once shares the work. |
 | `snapshot.chance(condition)` | The chance that the condition holds at that time. |
 | `snapshot.time_in(condition)` | The expected time for which it has held since time zero. |
@@ -44,42 +44,68 @@ demo/main.stet is a longer example, with a record as its state.
 A chance or a time comes as `Bounds { low, high }`, and the true value lies between them. For a
 chance, the gap is the snapshot's `remainder`, which is the probability that was left out.
 
-Both questions take `Limits { tolerance: 1e-9, max_states: 1_000_000 }` as a last argument, and
-those are the defaults. **Reaching `max_states` isn't a failure:** the bounds are just wider, and the
-snapshot's `meets_tolerance` is false. For a rare event, set the tolerance well below its chance.
+Both questions take `Limits { tolerance: 1e-9, max_states: 1_000_000, max_steps: none }` as a last
+argument, and those are the defaults. **Reaching `max_states` isn't a failure:** the bounds are just
+wider, and the snapshot's `meets_tolerance` is false. For a rare event, set the tolerance well below
+its chance.
 
 States are explored in rounds, greatest leaks first. On small drawn chains at the state limit, the
-remainder averages 6% above that of taking one greatest leak at a time, and now and then several
-times as great. NOTES.md has the figures.
+remainder averages 6% above that of taking one greatest leak at a time. It's over twice as great in
+1 to 3 of 100, and 12 times at the worst seen. No ratio holds for every model.
 
 A question fails with `BadQuestion` if a time or a limit makes no sense, and with `BadRate` if a rate
 is negative or isn't finite, in which case `model.last_refused()` gives the two states. `TooStiff`
-means that a step would be lost in the rounding of the time. A reward fails with `BadReward` if a
-state's rate isn't finite, or if what the state earns is beyond an F64.
+means that a step would be lost in the rounding of the time, and `TooManySteps` that the question
+needs more than `max_steps`. A reward fails with `BadReward` if a state's rate isn't finite, or if
+what the state earns is beyond an F64.
 
 ## Cost and rounding
 The method is uniformization, which takes about one step for each jump that the fastest likely state
-would make in the time asked for. **Nothing limits the number of steps,** so don't model an instant
-change as a huge rate. A model that comes to rest can be asked about any time, however far off.
+would make in the time asked for. A question goes over that time several times, as it finds more
+states. So don't model an instant change as a huge rate. A model that comes to rest can be asked
+about any time, however far off.
 
 Each step visits the states that hold probability, and can add about 1e-16 of rounding to a chance,
 which the bounds don't include. It's more where many large flows meet in one state: 3e-15 was
 measured with 3,000 of them. Each snapshot keeps its own list of states. These times are from
 bench/main.stet, on one core:
 
-| Model | States | Time |
-|-|-:|-:|
-| Four machines over ten years, in 10 million steps | 4 | 1.5 s |
-| A walk in three dimensions, at 200 times | 41,000 | 6 s, in 520 MB |
-| The same walk, at one later time | 500,000 | 12 s, in 240 MB |
-| A count of 100,000 arrivals | 102,000 | 17 s |
-| The walk, later still, stopped by the state limit | 1,000,000 | 80 s, in 450 MB |
+| Model | States | Steps in all | Time |
+|-|-:|-:|-:|
+| Four machines over ten years | 4 | 35,000,000 | 1.5 s |
+| A walk in three dimensions, at 200 times | 41,000 | 6,900 | 6 s, in 520 MB |
+| The same walk, at one later time | 500,000 | 2,700 | 12 s, in 240 MB |
+| A count of 100,000 arrivals | 102,000 | 800,000 | 17 s |
+| The walk, later still, stopped by the state limit | 1,000,000 | 6,500 | 80 s, in 450 MB |
+
+## Limiting the steps
+**By default nothing limits the steps,** so one mistyped rate or time can keep a question running
+without end. If those come from your own users, import `Limits` and set `max_steps` to 1 or more:
+
+```stet
+shift = model.at([8.0], Limits { max_steps: 1_000_000 })[0]
+```
+A question that needs more fails with `TooManySteps { max_steps }`, and gives no partial answer. One
+that needs no more gives exactly the answer that it would with no limit. Every step counts, even in
+work that's done again or thrown away. Each question starts from zero, and after a failure the model
+answers as ever.
+
+- **To be enough,** allow roughly 20 steps for each jump of the fastest likely state, which is its
+  total rate times the latest time, and 1,000 more for each time that you ask about. A tolerance far
+  below the default takes more. The queue at the top of this page makes 152 jumps, in 1,900 steps.
+- **To be quick,** reckon on 10 ns a step for each state that holds probability, or more if states
+  have many transitions. A million steps suits most small models, and takes a fraction of a second
+  with a few states. With a million states it takes hours, so lower `max_states` as well.
 
 ## What's proved, checked and tested
 **Proved,** for the few types of state that this project uses, and for calls that return:
 - **Questions.** One fails with `BadQuestion` exactly when a time or a limit is out of range. If it
   succeeds, there's one answer for each time, labeled with that time. That it doesn't fail needlessly
   with `BadRate` or `TooStiff` is only tested.
+- **The step limit.** A question never takes more steps than `max_steps`, counting all of its work,
+  and fails with `TooManySteps` only once it has taken that many. That the failure names the limit,
+  that a limit which is enough changes no answer, and that a question with a limit always comes to an
+  end are only tested.
 - **Never negative.** No arithmetic in the package makes a negative chance or time, and no index is
   out of range. In a snapshot, each chance is from 0 to 1, and each time is from 0 to the snapshot's.
   The upper limits hold because answers are capped there. NaNs and exact sums are checked, as below.

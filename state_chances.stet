@@ -13,8 +13,7 @@ import math { ExactSum }
 import ./engine/amounts { total_of }
 import ./engine/graph { BadEdge, Graph }
 import ./engine/search { Reading }
-import ./engine/steps
-import ./engine/stretch
+import ./engine/steps { Budget }
 import ./engine/sweep
 
 // An F64 that's finite and isn't negative, and so isn't a NaN either.
@@ -96,10 +95,9 @@ pub fn Model.at(edit self, times: [F64], limits: Limits = Limits {}) -> List<Sna
   claim before graph.request<State>(state, _) { graph.is_first_request(state, old @states) }
   claim @states.records_requests_since(old @states)
 
-  // No more steps are taken than the limit allows, and it's only blamed once they've all been
-  // taken.
-  claim keeps_to(limits.max_steps)
-  claim if fails TooManySteps(_) { limits.max_steps == stretch.steps_taken() }
+  // No more steps are taken than the limit allows, and running out means that all of them were.
+  claim steps.keeps_to(limits.max_steps)
+  claim if fails TooManySteps(_) { limits.max_steps == steps.taken() }
 
   @snapshots(times, _ => false, limits)
 }
@@ -128,8 +126,8 @@ pub fn Model.first_arrival(
   claim before graph.request<State>(state, _) { graph.is_first_request(state, old @states) }
   claim @states.records_requests_since(old @states)
 
-  claim keeps_to(limits.max_steps)
-  claim if fails TooManySteps(_) { limits.max_steps == stretch.steps_taken() }
+  claim steps.keeps_to(limits.max_steps)
+  claim if fails TooManySteps(_) { limits.max_steps == steps.taken() }
 
   var arrivals = List<Arrival<State>>()
   for stopped in take @snapshots(times, is_target, limits) {
@@ -163,10 +161,11 @@ fn Model.snapshots(
   claim before graph.request<State>(state, _) { graph.is_first_request(state, old @states) }
   claim @states.records_requests_since(old @states)
 
-  claim keeps_to(limits.max_steps)
-  claim if fails TooManySteps(_) { limits.max_steps == stretch.steps_taken() }
+  claim steps.keeps_to(limits.max_steps)
+  claim if fails TooManySteps(_) { limits.max_steps == steps.taken() }
 
   checked = check_question(times, limits)
+  var budget = Budget.new(checked.max_steps)
   findings = search.run(
     edit @states,
     @transitions,
@@ -174,6 +173,7 @@ fn Model.snapshots(
     checked.times,
     checked.tolerance,
     checked.max_states,
+    edit budget,
   ) catch BadEdge { from, to, rate } {
     @refused = (from, to)
     fail BadRate { rate }
@@ -211,10 +211,6 @@ spec fn Bounds.allows_for(self, missing: F64, most: F64) -> Bool {
   0.0 <= @low <= @high <= most and @high == min(@low + missing, most)
 }
 
-spec fn keeps_to(max_steps: Int?) -> Bool {
-  if max_steps is some(most) { stretch.steps_taken() <= max(most, 0) }
-}
-
 spec fn makes_sense(times: [F64], limits: Limits) -> Bool {
   0.0 < limits.tolerance < 1.0
     and limits.max_states >= 1
@@ -224,7 +220,13 @@ spec fn makes_sense(times: [F64], limits: Limits) -> Bool {
 
 // What the search requires of a question is in these types, since `stet add` doesn't find it in the
 // claims of `check_question`.
-data CheckedQuestion { times: List<amounts.Amount>, tolerance: amounts.Amount, max_states: Limit }
+data CheckedQuestion {
+  times: List<amounts.Amount>,
+  tolerance: amounts.Amount,
+  max_states: Limit,
+  max_steps: Limit?,
+}
+
 type Limit = Int where it >= 1
 
 fn check_question(times: [F64], limits: Limits) -> CheckedQuestion fails BadQuestion {
@@ -234,11 +236,14 @@ fn check_question(times: [F64], limits: Limits) -> CheckedQuestion fails BadQues
   }
 
   claim if succeeds {
-    result.tolerance == limits.tolerance and result.max_states == limits.max_states
+    result.tolerance == limits.tolerance
+      and result.max_states == limits.max_states
+      and result.max_steps == limits.max_steps
   }
 
   if not (0.0 < limits.tolerance < 1.0) { fail :tolerance(limits.tolerance) }
   if limits.max_states < 1 { fail :max_states(limits.max_states) }
+  if limits.max_steps is some(most) and most < 1 { fail :max_steps(most) }
 
   var checked = List<amounts.Amount>()
   for time in times {
@@ -246,7 +251,12 @@ fn check_question(times: [F64], limits: Limits) -> CheckedQuestion fails BadQues
     checked.push(time)
   }
 
-  CheckedQuestion { times: checked, tolerance: limits.tolerance, max_states: limits.max_states }
+  CheckedQuestion {
+    times: checked,
+    tolerance: limits.tolerance,
+    max_states: limits.max_states,
+    max_steps: limits.max_steps,
+  }
 }
 
 // Where the model may be at one time. A path counts only if it has stayed among the explored

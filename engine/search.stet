@@ -7,6 +7,7 @@
 import ./amounts { Amount, Tally, is_amount }
 import ./graph { Graph, Row, Transition }
 import ./region { Leak, Region }
+import ./steps { Budget, TooManySteps }
 import ./stretch { Verdict }
 import ./sweep { Sweep }
 
@@ -39,6 +40,7 @@ pub fn run<State: Key + Copy + Owned>(
   times: [Amount],
   tolerance: Amount,
   max_states: Int,
+  edit budget: Budget,
 ) -> Findings {
   require max_states >= 1
 
@@ -47,6 +49,8 @@ pub fn run<State: Key + Copy + Owned>(
   claim before graph.request<State>(state, _) { graph.is_first_request(state, old states) }
   claim states.records_requests_since(old states)
   claim states.remembers(old states)
+  claim (old budget).covers_the_call(), budget.has_paid_since(old budget)
+  claim if fails TooManySteps(_) { budget.is_spent() }
 
   horizon = times.max() else return Findings { readings: [], explored_count: 0 }
   var search = Search.new(tolerance, max_states)
@@ -57,21 +61,17 @@ pub fn run<State: Key + Copy + Owned>(
   }
 
   loop {
-    invariant states.records_requests_since(old states)
+    invariant states.records_requests_since(old states), budget.has_paid_since(old budget)
 
-    Pass { readings, leaks } = search.sweep(edit states, transitions, is_target, times, :measuring)
+    Pass { readings, leaks } =
+      search.sweep(edit states, edit budget, transitions, is_target, times, :measuring)
     is_met = readings.all(reading => reading.remainder.chance <= tolerance)
     if is_met or search.region.is_full() or leaks.is_empty() {
       return Findings { readings, explored_count: search.region.explored.size }
     }
 
     search.region.grow(leaks, tolerance)
-    while not search.region.is_full() {
-      scouted = search.sweep(edit states, transitions, is_target, [horizon], :scouting).leaks
-      is_enough = scouted.sum(leak => leak.chance) <= tolerance * scouting_margin
-      if is_enough or scouted.is_empty() { break }
-      search.region.grow(scouted, tolerance)
-    }
+    search.scout(edit states, edit budget, transitions, is_target, horizon, tolerance)
   }
 }
 
@@ -83,10 +83,38 @@ fn Search.new(tolerance: Amount, max_states: Int) -> Search {
   Search { negligible, region: Region.new(max_states) }
 }
 
+// Scouts round after round, until little enough leaks out by the horizon or there's no more room.
+fn Search.scout<State: Key + Copy + Owned>(
+  edit self,
+  edit states: Graph<State>,
+  edit budget: Budget,
+  transitions: fn(State) -> List<Transition<State>>,
+  is_target: fn(State) -> Bool,
+  horizon: Amount,
+  tolerance: Amount,
+) {
+  claim @region.max_states == old @region.max_states
+  claim before graph.request<State>(state, _) { graph.is_first_request(state, old states) }
+  claim states.records_requests_since(old states)
+  claim states.remembers(old states)
+  claim (old budget).covers_the_call(), budget.has_paid_since(old budget)
+  claim if fails TooManySteps(_) { budget.is_spent() }
+
+  while not @region.is_full() {
+    invariant states.records_requests_since(old states), budget.has_paid_since(old budget)
+
+    leaks = @sweep(edit states, edit budget, transitions, is_target, [horizon], :scouting).leaks
+    is_enough = leaks.sum(leak => leak.chance) <= tolerance * scouting_margin
+    if is_enough or leaks.is_empty() { break }
+    @region.grow(leaks, tolerance)
+  }
+}
+
 // Sweeps through the times. A scout explores any state whose leak reaches the bar on the way.
 fn Search.sweep<State: Key + Copy + Owned>(
   edit self,
   edit states: Graph<State>,
+  edit budget: Budget,
   transitions: fn(State) -> List<Transition<State>>,
   is_target: fn(State) -> Bool,
   times: [Amount],
@@ -98,13 +126,15 @@ fn Search.sweep<State: Key + Copy + Owned>(
   claim before graph.request<State>(state, _) { graph.is_first_request(state, old states) }
   claim states.records_requests_since(old states)
   claim states.remembers(old states)
+  claim (old budget).covers_the_call(), budget.has_paid_since(old budget)
+  claim if fails TooManySteps(_) { budget.is_spent() }
 
   var progress = Sweep.new(@negligible), readings = List.filled(times.size, Reading {})
   numbered = List.filled_by(times.size, at => (at, times[at]))
   for (at, time) in numbered.sorted_by(((_, time)) => time) {
-    invariant states.records_requests_since(old states)
+    invariant states.records_requests_since(old states), budget.has_paid_since(old budget)
 
-    progress.advance_to(time, (state, chance) => {
+    progress.advance_to(time, edit budget, (state, chance) => {
       invariant states.remembers(old states)
 
       @judge(edit states, transitions, is_target, purpose, state, chance)

@@ -3,25 +3,38 @@ fn queue(length: Int) -> List<Transition<Int>> {
   [Transition { to: length + 1, rate: 0.9 }, Transition { to: length - 1, rate: served }]
 }
 
+// Runs a search with no limit on its steps.
+fn run_freely(
+  edit states: Graph<Int>,
+  transitions: fn(Int) -> List<Transition<Int>>,
+  is_target: fn(Int) -> Bool,
+  times: [Amount],
+  tolerance: Amount,
+  max_states: Int,
+) -> Findings {
+  var budget = Budget.new(none)
+  run(edit states, transitions, is_target, times, tolerance, max_states, edit budget)
+}
+
 fn remainder(findings: Findings) -> F64 { findings.readings[0].remainder.chance }
 
 test "an endless model is explored only as far as the tolerance needs" {
   var states = Graph<Int>.new(0)
-  loose = run(edit states, queue, _ => false, [20.0], 1e-3, 1000)
-  tight = run(edit states, queue, _ => false, [20.0], 1e-12, 1000)
+  loose = run_freely(edit states, queue, _ => false, [20.0], 1e-3, 1000)
+  tight = run_freely(edit states, queue, _ => false, [20.0], 1e-12, 1000)
   expect remainder(loose) <= 1e-3 and remainder(tight) <= 1e-12
   expect loose.explored_count < tight.explored_count
 
   // A tenth fewer states wouldn't have done.
   expect remainder(
-    run(edit states, queue, _ => false, [20.0], 1e-12, tight.explored_count * 9 / 10)
+    run_freely(edit states, queue, _ => false, [20.0], 1e-12, tight.explored_count * 9 / 10)
   ) > 1e-12
 }
 
 test "no state is requested twice, in one question or in several" {
   var states = Graph<Int>.new(0), requests = Map<Int, Int>(), most_explored = 0
   for time in [5.0, 50.0, 1.0] {
-    findings = run(
+    findings = run_freely(
       edit states,
       length => {
         requests.increment(length)
@@ -43,7 +56,7 @@ test "no state is requested twice, in one question or in several" {
 test "no more states are requested than the limit allows" {
   var states = Graph<Int>.new(0), requests = 0
   limit = each(1..12)
-  findings = run(
+  findings = run_freely(
     edit states,
     length => {
       requests += 1
@@ -67,13 +80,13 @@ fn line_with_doors(state: Int) -> List<Transition<Int>> {
 
 test "a tight limit is spent on the likely path, and not on the nearest states" {
   var states = Graph<Int>.new(0)
-  findings = run(edit states, line_with_doors, _ => false, [1000.0], 1e-9, 201)
+  findings = run_freely(edit states, line_with_doors, _ => false, [1000.0], 1e-9, 201)
   expect remainder(findings).is_near(1.0 - (1.0 + 1e-4).powi(-200), 1e-12)
 }
 
 test "a fast state that's too unlikely to matter isn't explored" {
   var states = Graph<Int>.new(0)
-  findings = run(
+  findings = run_freely(
     edit states,
     state => {
       if state == -1 { return [Transition { to: 0, rate: 1e18 }] }
@@ -90,13 +103,13 @@ test "a fast state that's too unlikely to matter isn't explored" {
 
 test "a tolerance that's too small for an F64 to meet still ends the search" {
   var states = Graph<Int>.new(0)
-  findings = run(edit states, queue, _ => false, [1.0], 5e-324, 1000)
+  findings = run_freely(edit states, queue, _ => false, [1.0], 5e-324, 1000)
   expect remainder(findings) < 1e-300 and findings.explored_count < 1000
 }
 
 test "targets and the states behind them are never requested, and take no room" {
   var states = Graph<Int>.new(0), requested = List<Int>()
-  findings = run(
+  findings = run_freely(
     edit states,
     length => {
       requested.push(length)
@@ -124,18 +137,46 @@ test "a scout explores the leaks that reach the bar and no others, and a measure
   search.region.grow([Leak { state: 3, chance: 0.5 }], 1e-9)
   expect search.region.bar == 0.05
 
-  _ = search.sweep(edit states, leaks_near_the_bar, _ => false, [100.0], :measuring)
+  var budget = Budget.new(none)
+  _ = search.sweep(edit states, edit budget, leaks_near_the_bar, _ => false, [100.0], :measuring)
   expect search.region.explored.keys() == [0, 3]
 
-  leaks = search.sweep(edit states, leaks_near_the_bar, _ => false, [100.0], :scouting).leaks
+  leaks =
+    search.sweep(edit states, edit budget, leaks_near_the_bar, _ => false, [100.0], :scouting).leaks
   expect search.region.explored.keys() == [0, 3, 2]
   expect leaks.map(leak => leak.state) == [1]
 }
 
 test "earlier times, in any order, don't change which states are explored" {
   var states = Graph<Int>.new(0)
-  alone = run(edit states, queue, _ => false, [20.0], 1e-6, 1000)
+  alone = run_freely(edit states, queue, _ => false, [20.0], 1e-6, 1000)
   times: List<Amount> = each([20.0, 0.0, 0.5], [0.5, 20.0, 0.0])
-  together = run(edit states, queue, _ => false, times, 1e-6, 1000)
+  together = run_freely(edit states, queue, _ => false, times, 1e-6, 1000)
   expect together.explored_count == alone.explored_count
+}
+
+test "no state is requested twice, wherever the questions run out of steps" {
+  var states = Graph<Int>.new(0), requests = Map<Int, Int>(), max_steps = 1
+  loop {
+    var budget = Budget.new(max_steps)
+    findings = run(
+      edit states,
+      length => {
+        requests.increment(length)
+        queue(length)
+      },
+      _ => false,
+      [2.0],
+      1e-6,
+      1000,
+      edit budget,
+    ) catch TooManySteps { .. } {
+      max_steps += 1
+      continue
+    }
+
+    expect max_steps > 100
+    expect requests.all((_, count) => count == 1) and requests.size == findings.explored_count
+    return
+  }
 }

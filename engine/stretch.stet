@@ -8,6 +8,7 @@
 import ./amounts { Amount, Tally, greatest_drift, is_amount, total_of }
 import ./graph { Row }
 import ./poisson { Weight, Weights }
+import ./steps { Budget, TooManySteps }
 
 // The rate of the clock, how long it runs, and the mass that's too small to be worth following.
 pub data Plan { rate: Amount, duration: Amount, negligible: Amount }
@@ -68,12 +69,16 @@ spec fn are_amounts(values: [F64]) -> Bool {
 pub fn advance<E>(
   chances: [(Size, Amount)],
   plan: Plan,
+  edit budget: Budget,
   judge: fn(Size, Amount) -> Verdict fails E,
-) -> Outcome fails E {
+) -> Outcome fails E | TooManySteps {
   var stretch = Stretch.new(chances, plan)
   weights = plan.weights()
   for weight in weights.by_ticks {
+    invariant budget.has_paid_since(old budget)
+
     if stretch.open_reached(weight.reached, judge) is some(rate) { return :outrun_by(rate) }
+    budget.spend()
     stretch.tick(weight)
   }
 
@@ -204,9 +209,6 @@ fn Stretch.tick(edit self, weight: Weight) {
   @dropped_mass = dropped_mass
   add_mass(edit @dropped, dropped_mass, weight)
 }
-
-// The steps that have been taken so far, by the call that a claim is about.
-pub spec fn steps_taken() -> Int { Stretch.tick.calls.size }
 
 // Until the stretch ends, a tally's time is a fraction of the duration.
 fn add_mass(edit tally: Tally, mass: Amount, weight: Weight) {

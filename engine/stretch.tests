@@ -6,8 +6,13 @@ fn only_to(state: Size, rate: Amount) -> Verdict {
   :open(Row { edges: [Edge { to: state, rate }], exit_rate: rate })
 }
 
+fn advance_from_zero(plan: Plan, judge: fn(Size, Amount) -> Verdict) -> Outcome {
+  var budget = Budget.new(none)
+  advance([(0, 1.0)], plan, edit budget, judge)
+}
+
 fn spread_from_zero(plan: Plan, judge: fn(Size, Amount) -> Verdict) -> Spread {
-  :finished(spread) = advance([(0, 1.0)], plan, judge) else panic("the clock is fast enough")
+  :finished(spread) = advance_from_zero(plan, judge) else panic("the clock is fast enough")
   spread
 }
 
@@ -24,7 +29,7 @@ test "a machine that breaks and is repaired follows its formula, at any clock ra
 
 test "a state that's faster than the clock stops the stretch" {
   plan = Plan { rate: 2.0, duration: 1.0, negligible: 1e-30 }
-  outcome = advance([(0, 1.0)], plan, (state, _) => only_to(state + 1, F64(state + 1)))
+  outcome = advance_from_zero(plan, (state, _) => only_to(state + 1, F64(state + 1)))
   expect outcome == :outrun_by(3.0)
 }
 
@@ -68,7 +73,7 @@ test "a stretch that loses mass isn't rescaled as if that were rounding" {
   plan = Plan { rate: 2.0, duration: 1.0, negligible: 1e-30 }
   sim.allow_panics(1)
   expect tasks.isolated(() => {
-    advance([(0, 1.0)], plan, (state, _) => :open(if state == 0 { leaky } else { Row {} }))
+    advance_from_zero(plan, (state, _) => :open(if state == 0 { leaky } else { Row {} }))
   }) fails tasks.StopReport { .. }
 }
 
@@ -79,4 +84,12 @@ test "the times add up, however the masses round" {
   })
 
   expect spread.tallies.sum(((_, tally)) => tally.time).is_near(3000.0, 2e-12)
+}
+
+test "a stretch that's outrun pays for the steps that it took, and not for those that it planned" {
+  plan = Plan { rate: 2.0, duration: 1000.0, negligible: 1e-30 }
+  var budget = Budget.new(2)
+  outcome = advance([(0, 1.0)], plan, edit budget, (state, _) => only_to(state + 1, F64(state + 1)))
+  expect outcome == :outrun_by(3.0)
+  expect budget.spend() fails TooManySteps { max_steps: 2 }
 }

@@ -4,6 +4,7 @@
 import math { ExactSum }
 import ./amounts { Amount, Tally, greatest_drift, is_amount }
 import ./graph
+import ./steps { Budget, TooManySteps }
 import ./stretch { Plan, Spread, Verdict }
 
 // A longer stretch spends less of its work on the Poisson tail, but loses more if it's outrun.
@@ -35,11 +36,17 @@ pub fn Sweep.new(negligible: Amount) -> Sweep {
 }
 
 // Moves on to a later time. `judge` says which states are open, as it does for a stretch.
-pub fn Sweep.advance_to<E>(edit self, stop: Amount, judge: fn(Size, Amount) -> Verdict fails E)
-    fails E | TooStiff {
+pub fn Sweep.advance_to<E>(
+  edit self,
+  stop: Amount,
+  edit budget: Budget,
+  judge: fn(Size, Amount) -> Verdict fails E,
+) fails E | TooStiff | TooManySteps {
   while @now < stop {
+    invariant budget.has_paid_since(old budget)
+
     (plan, end) = @next_stretch(stop)
-    match stretch.advance(@chances(), plan, judge) {
+    match stretch.advance(@chances(), plan, edit budget, judge) {
       :outrun_by(exit_rate) => @fastest = exit_rate
       :finished(spread) => {
         @absorb(spread, plan.duration)

@@ -13,9 +13,14 @@ fn flip(state: Size) -> Verdict {
   :open(Row { edges: [Edge { to: 1 - state, rate }], exit_rate: rate })
 }
 
+fn Sweep.run_to(edit self, stop: Amount, judge: fn(Size, Amount) -> Verdict) {
+  var budget = Budget.new(none)
+  @advance_to(stop, edit budget, judge)
+}
+
 test "many stretches keep the total at one, and add up their times" {
   var sweep = Sweep.new(1e-30)
-  sweep.advance_to(200_000.0, (state, _) => flip(state))
+  sweep.run_to(200_000.0, (state, _) => flip(state))
   expect (sweep.tallies[0].chance + sweep.tallies[1].chance).is_near(1.0, 3e-16)
   expect sweep.tallies[1].chance.is_near(0.125, 1e-14)
   expect sweep.tallies[1].time.is_near(0.125 * (200_000.0 - 1.0 / 0.8), 1e-7)
@@ -23,19 +28,17 @@ test "many stretches keep the total at one, and add up their times" {
 
 test "stopping on the way doesn't change the answer" {
   var sweep = Sweep.new(1e-30)
-  for stop in [0.0, 0.25, 0.25, 1.0] {
-    sweep.advance_to(stop, (state, _) => line([1.0, 20.0], state))
-  }
+  for stop in [0.0, 0.25, 0.25, 1.0] { sweep.run_to(stop, (state, _) => line([1.0, 20.0], state)) }
 
   expect sweep.tallies[1].chance.is_near(((-1.0).exp() - (-20.0).exp()) / 19.0, 1e-15)
 }
 
 test "a fast start doesn't slow down what follows, even far in the future" {
   var sweep = Sweep.new(1e-30)
-  sweep.advance_to(1000.0, (state, _) => line([1e15, 0.001], state))
+  sweep.run_to(1000.0, (state, _) => line([1e15, 0.001], state))
   expect sweep.tallies[1].chance.is_near((-1.0).exp(), 1e-13)
 
-  sweep.advance_to(1e300, (state, _) => line([1e15, 0.001], state))
+  sweep.run_to(1e300, (state, _) => line([1e15, 0.001], state))
   expect sweep.tallies[2].chance == 1.0
   expect sweep.tallies[1].time.is_near(1000.0, 1e-9)
 }
@@ -43,20 +46,20 @@ test "a fast start doesn't slow down what follows, even far in the future" {
 test "the greatest and the least rates work" {
   rate = each(F64.max_value(), 1e-308)
   var sweep = Sweep.new(1e-30)
-  sweep.advance_to(1.0 / rate, (state, _) => line([rate], state))
+  sweep.run_to(1.0 / rate, (state, _) => line([rate], state))
   expect sweep.tallies[0].chance.is_near((-1.0).exp(), 1e-14)
 }
 
 test "a rate that the time's precision can't follow is refused" {
   var sweep = Sweep.new(1e-30)
   sweep.now = 1e6
-  expect sweep.advance_to(2e6, (state, _) => line([1.0, 1e300], state)) fails TooStiff { .. }
+  expect sweep.run_to(2e6, (state, _) => line([1.0, 1e300], state)) fails TooStiff { .. }
 }
 
 test "mass that one stretch drops misses the time of every later one" {
   var sweep = Sweep.new(1e-3)
   for stop in 1..=20 {
-    sweep.advance_to(F64(stop), (state, _) => line([1.0, 1.0, 1.0], state))
+    sweep.run_to(F64(stop), (state, _) => line([1.0, 1.0, 1.0], state))
   }
 
   expect sweep.dropped.chance > 1e-3
@@ -66,7 +69,7 @@ test "mass that one stretch drops misses the time of every later one" {
 test "a high rate late in the day is followed, if the time's precision allows" {
   var sweep = Sweep.new(1e-30)
   sweep.now = 1e6
-  sweep.advance_to(2e6, (state, _) => line([1e12], state))
+  sweep.run_to(2e6, (state, _) => line([1e12], state))
   expect sweep.tallies[1].chance == 1.0
 }
 
