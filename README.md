@@ -104,8 +104,8 @@ answers as ever.
   with `BadRate` or `TooStiff` is only tested.
 - **The step limit.** A question never takes more steps than `max_steps`, counting all of its work,
   and fails with `TooManySteps` only once it has taken that many. That the failure names the limit,
-  that a limit which is enough changes no answer, and that a question with a limit always comes to an
-  end are only tested.
+  that a limit which is enough changes no answer, and that a question with a limit always comes to
+  an end are only tested.
 - **Never negative.** No arithmetic in the package makes a negative chance or time, and no index is
   out of range. In a snapshot, each chance is from 0 to 1, and each time is from 0 to the snapshot's.
   The upper limits hold because answers are capped there. NaNs and exact sums are checked, as below.
@@ -142,4 +142,4 @@ answers as ever.
   covers chances that are far below the tolerance.
 - How near the rounds come to taking one greatest leak at a time, on a fixed sample of chains.
 - That the package can be added to a new project without an error, and that the example above runs
-  there.
+  there. slow/release_in_project.sh, which is run by hand, also releases a program that uses it.

@@ -1,7 +1,7 @@
 #!/bin/sh
 # Does what a new user does: adds the package to an empty project, runs README.md's example, and
-# releases a program of their own. Each of those checks the package again, and can reject what
-# `stet prove` accepts here.
+# builds a program of their own. Each of those checks the package again, and can reject what
+# `stet prove` accepts here. An argument names a command to run in place of that last build.
 set -eu
 
 package=$PWD
@@ -27,13 +27,15 @@ case $printed in
   *error* | *warning* | *"NOT "*) fail "adding the package printed a complaint" ;;
 esac
 
-awk '/^```$/ { exit } is_code { print } /^```stet$/ { is_code = 1 }' "$package/README.md" > src/main.stet
+awk '/^```$/ { exit } is_code { print } /^```stet$/ { is_code = 1 }' \
+  "$package/README.md" > src/main.stet
 stet build -o "$scratch/example"
 printed=$("$scratch/example")
-[ "$printed" = "$(printf '%s\n' 0.0253 1.4020 34.7613 0.0606)" ] || fail "the example printed $printed"
+[ "$printed" = "$(printf '%s\n' 0.0253 1.4020 34.7613 0.0606)" ] ||
+  fail "the example printed $printed"
 
 # Generic code is checked for each type of state, so this makes every call with several. Its `must`
-# line has the release prove the package's guards for them.
+# line has a release prove the package's guards for them.
 cat > src/main.stet << 'END'
 must only panic explicitly
 
@@ -68,4 +70,4 @@ fn main() {
   ask_everything<Room>(Room { floor: 0, name: "hall" }, Room { floor: 1, name: "attic" })
 }
 END
-stet release
+stet "${1:-build}"
