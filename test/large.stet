@@ -36,6 +36,20 @@ fn check_many_ways_in() {
   check(snapshot.time_in(state => state >= 0).low.is_near(ended / 1e-5, 1e-7), "the star's life")
 }
 
+// As in the star, but state 0 is left for 100,000 others as often as each of them leads back.
+fn hub(state: Int) -> List<Transition<Int>> {
+  if state == -1 { return [] }
+  ending = [Transition { to: -1, rate: 1e-3 }]
+  if state > 0 { return [Transition { to: 0, rate: 1.0 }] + ending }
+  List.filled_by(100_000, at => Transition { to: at + 1, rate: 1e-5 }) + ending
+}
+
+fn check_many_large_flows() {
+  var model = Model<Int>.new(0, hub)
+  chance = model.at([1000.0])[0].chance(state => state == -1)
+  check(chance.low.is_near(1.0 - (-1.0).exp(), 1000.0 * 1e-15), "the hub's end")
+}
+
 fn check_long_chain() {
   var model = Model<Int>.new(0, counter)
   snapshot = model.at([20_000.0])[0]
@@ -62,6 +76,7 @@ fn check_default_state_limit() {
 
 fn main() {
   check_many_ways_in()
+  check_many_large_flows()
   check_long_chain()
   check_default_state_limit()
 }
