@@ -65,3 +65,32 @@ test "many rare ways into a state lose no probability" {
 test "a remainder with many parts still makes the total one" {
   check_total([Fan { count: 8192, rate: 1.0 / 8192.0, is_to_one_state: false }], 1)
 }
+
+type Count = Int where 1 <= it <= 2000
+type Halvings = Int where 0 <= it <= 63
+type FewHalvings = Int where 0 <= it <= 11
+
+// A fan whose rates add up to at most two, and may be far too small to change a sum of that size.
+data DrawnFan {
+  count: Count,
+  halvings: Halvings,
+  is_to_one_state: Bool,
+  back_halvings: FewHalvings,
+}
+
+type DrawnFans = List<DrawnFan> where it.size <= 3
+
+fn DrawnFan.fan(self) -> Fan {
+  Fan {
+    count: @count,
+    rate: 1.9.ldexp(-@halvings) / F64(@count),
+    is_to_one_state: @is_to_one_state,
+    rate_back: 1.0.ldexp(-@back_halvings),
+  }
+}
+
+test "rounding doesn't grow with the number of ways in or out" (drawn: DrawnFans, limit: Count) {
+  fans = [main_way] + drawn.map(fan => fan.fan())
+  check_rounding(fans, fans.sum(fan => F64(fan.count) * fan.rate))
+  check_total(fans, limit)
+}
