@@ -66,9 +66,8 @@ states. So don't model an instant change as a huge rate. A model that comes to r
 about any time, however far off.
 
 Each step visits the states that hold probability, and can add about 1e-16 of rounding to a chance,
-which the bounds don't include. It's more where many large flows meet in one state: 3e-15 was
-measured with 3,000 of them. Each snapshot keeps its own list of states. These times are from
-bench/main.stet, on one core:
+which the bounds don't include. It's under 1e-15 even where a state has 100,000 ways in or out. Each
+snapshot keeps its own list of states. These times are from bench/main.stet, on one core:
 
 | Model | States | Steps in all | Time |
 |-|-:|-:|-:|
@@ -140,6 +139,7 @@ answers as ever.
 - That the numbers are right and the bounds hold the truth, against textbook formulas and against a
   matrix exponential on generated chains. That comparison is in proportion to each value, so it
   covers chances that are far below the tolerance.
+- That rounding doesn't grow with the number of ways into or out of a state, on generated models.
 - How near the rounds come to taking one greatest leak at a time, on a fixed sample of chains.
 - That the package can be added to a new project without an error, and that the example above runs
   there. slow/release_in_project.sh, which is run by hand, also releases a program that uses it.

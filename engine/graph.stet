@@ -1,6 +1,6 @@
 // Numbers the user's states, and remembers each one's transitions so that they're requested once.
 
-import ./amounts { Amount }
+import ./amounts { Amount, sum_by_halves }
 
 // A way out of a state, and how many times it would be taken for each unit of time spent there.
 pub data Transition<State: Owned> { to: State, rate: F64 }
@@ -122,21 +122,26 @@ fn Graph.listing_of(edit self, from: Size, transitions: [Transition<State>]) -> 
     }
   }
 
-  var row = Row {}
+  // The rough total only serves to name the rate that overflows it.
+  var edges = List<Edge>(), rough_total = 0.0
   for Transition { to, rate } in transitions {
     // Neither of these changes any chance, and a loop's rate would only speed up the clock.
     is_idle = rate == 0.0 or to == @state(from)
-    exit_rate = if is_idle { row.exit_rate } else { row.exit_rate + rate }
-    if rate < 0.0 or not rate.is_finite() or not exit_rate.is_finite() {
+    if not is_idle { rough_total += rate }
+    if rate < 0.0 or not rate.is_finite() or not rough_total.is_finite() {
       return :refused(BadEdge { from, to: @number_of(to), rate })
     }
 
-    if is_idle { continue }
-    row.edges.push(Edge { to: @number_of(to), rate })
-    row.exit_rate = exit_rate
+    if not is_idle { edges.push(Edge { to: @number_of(to), rate }) }
   }
 
-  :listed(row)
+  // This can still overflow, by rates that were too small to change the rough total.
+  exit_rate = sum_by_halves(edges, edge => edge.rate)
+  if not exit_rate.is_finite() and edges.last() is some(last) {
+    return :refused(BadEdge { from, to: last.to, rate: last.rate })
+  }
+
+  :listed(Row { edges, exit_rate })
 }
 
 fn Graph.number_of(edit self, state: State) -> Size {

@@ -29,6 +29,13 @@ test "rates whose total overflows are refused" {
   expect graph.row(start, _ => listed) fails BadEdge { from: 0, to: 2, .. }
 }
 
+test "a total is refused even if no one rate is great enough to take it over" {
+  var graph = Graph<Text>.new("up")
+  listed =
+    ways([("slow", F64.max_value())]) + List.filled(40, Transition { to: "down", rate: 9e291 })
+  expect graph.row(start, _ => listed) fails BadEdge { from: 0, to: 2, .. }
+}
+
 test "a state is requested once, whether or not its rates are refused" {
   var graph = Graph<Text>.new("up"), requests = 0, refusals = 0
   rate = each(1.0, -1.0)

@@ -4,7 +4,7 @@
 // any distance. But what had leaked in goes on late, which makes its chances only estimates. So
 // every answer comes from a measuring sweep, which explores nothing new.
 
-import ./amounts { Amount, Tally, is_amount }
+import ./amounts { Amount, Tally, is_amount, sum_by_halves }
 import ./graph { Graph, Row, Transition }
 import ./region { Leak, Region }
 import ./steps { Budget, TooManySteps }
@@ -187,17 +187,19 @@ fn Search.reading(self, progress: Sweep) -> Reading {
     @accounts_for(state) or result.remainder.covers(tally)
   }
 
-  var reading = Reading { remainder: progress.dropped }
+  var tallies = List<(Size, Tally)>(), left_out: List<Tally> = [progress.dropped]
   for state, tally in progress.tallies {
-    if @accounts_for(state) {
-      reading.tallies.push((state, tally))
-    } else {
-      reading.remainder.chance += tally.chance
-      reading.remainder.time += tally.time
+    invariant left_out.size > 0 and identical(left_out[0], progress.dropped)
+    invariant every other, part in progress.tallies {
+      _rest.has(other) or @accounts_for(other) or any listed in left_out { identical(listed, part) }
     }
+
+    if @accounts_for(state) { tallies.push((state, tally)) } else { left_out.push(tally) }
   }
 
-  reading
+  chance = sum_by_halves(left_out, tally => tally.chance)
+  time = sum_by_halves(left_out, tally => tally.time)
+  Reading { tallies, remainder: Tally { chance, time } }
 }
 
 fn Search.leaks(self, progress: Sweep) -> List<Leak> {

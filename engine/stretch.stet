@@ -5,7 +5,7 @@
 // A state is closed until the caller opens it by giving its row. A closed state keeps whatever
 // flows into it, so the work is only done where there's probability.
 
-import ./amounts { Amount, Tally, greatest_drift, is_amount, total_of }
+import ./amounts { Amount, Tally, greatest_drift, is_amount, longest_run, sum_by_halves, total_of }
 import ./graph { Row }
 import ./poisson { Weight, Weights }
 import ./steps { Budget, TooManySteps }
@@ -30,11 +30,14 @@ type Slot { exit_rate: Amount = 0.0, stay: Amount = 1.0, first_move: Size = 0, e
 // The share of a slot's mass that each tick passes to another slot.
 type Move { to: Size, share: Amount }
 
+// A way into a slot that has too many for their flows to be added one after another.
+type WayIn { from: Size, share: Amount }
+
 type Closed { slot: Size, until: F64 }
 
 type Stretch {
   plan: Plan,
-  // A state's position here is its slot, which indexes the next five lists.
+  // A state's position here is its slot, which indexes the next six lists.
   states: Set<Size> = Set(),
   slots: List<Slot> = [],
   // A slot's mass is what it kept at the last tick, plus what flowed in. Small flows are added up
@@ -44,7 +47,10 @@ type Stretch {
   inflows: List<F64> = [],
   next_inflows: List<F64> = [],
   tallies: List<Tally> = [],
+  moves_in: List<Size> = [],
   moves: List<Move> = [],
+  // Only `longest_run` moves lead into one slot. Any further ways into it are here.
+  crowds: Map<Size, List<WayIn>> = Map(),
   closed: List<Closed> = [],
   dropped_mass: Amount = 0.0,
   dropped: Tally = Tally {},
@@ -55,9 +61,11 @@ type Stretch {
     == @inflows.size
     == @next_inflows.size
     == @tallies.size
+    == @moves_in.size
   claim are_amounts(@kept), are_amounts(@inflows), are_amounts(@next_inflows)
   claim every slot in @slots { slot.first_move <= slot.end_move <= @moves.size }
   claim every move in @moves { move.to < @slots.size }
+  claim every to, _ in @crowds { to < @slots.size }
   claim every closed in @closed { closed.slot < @slots.size }
 
 spec fn are_amounts(values: [F64]) -> Bool {
@@ -112,6 +120,7 @@ fn Stretch.slot_of(edit self, state: Size) -> Size {
   @inflows.push(0.0)
   @next_inflows.push(0.0)
   @tallies.push(Tally {})
+  @moves_in.push(0)
   @closed.push(Closed { slot, until: 0.0 })
   slot
 }
@@ -164,8 +173,14 @@ fn Stretch.open(edit self, at: Size, row: Row) {
   first_move = @moves.size
   for edge in row.edges {
     to = @slot_of(edge.to)
-    prove is_amount(edge.rate / @plan.rate)
-    @moves.push(Move { to, share: edge.rate / @plan.rate })
+    share = edge.rate / @plan.rate
+    prove is_amount(share)
+    if @moves_in[to] < longest_run {
+      @moves_in[to] += 1
+      @moves.push(Move { to, share })
+    } else {
+      @crowds.get_or_insert(to, []).push(WayIn { from: slot, share })
+    }
   }
 
   stay = 1.0 - row.exit_rate / @plan.rate
@@ -175,6 +190,8 @@ fn Stretch.open(edit self, at: Size, row: Row) {
 
 // Adds the present distribution to the tallies, and then moves it on by one tick.
 fn Stretch.tick(edit self, weight: Weight) {
+  @gather_crowds()
+
   // This spares the loops a test of each index.
   if not (@slots.size == @kept.size == @inflows.size == @next_inflows.size == @tallies.size) {
     never
@@ -208,6 +225,19 @@ fn Stretch.tick(edit self, weight: Weight) {
   swap(edit @inflows, edit @next_inflows)
   @dropped_mass = dropped_mass
   add_mass(edit @dropped, dropped_mass, weight)
+}
+
+// Begins each crowded slot's next inflow, with what its further ways bring in.
+fn Stretch.gather_crowds(edit self) {
+  for to, ways in @crowds { @next_inflows[to] = sum_by_halves(ways, way => @flow(way)) }
+}
+
+fn Stretch.flow(self, way: WayIn) -> Amount {
+  if way.from >= @slots.size { panic("a way comes from a slot") }
+  mass = @kept[way.from] + @inflows[way.from]
+  if mass < @plan.negligible { return 0.0 }
+  prove is_amount(mass), is_amount(mass * way.share)
+  mass * way.share
 }
 
 // Until the stretch ends, a tally's time is a fraction of the duration.
