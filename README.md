@@ -115,8 +115,10 @@ answers as ever.
   reports the snapshot's missing time. Its `counted` is only tested, for its sign too.
 - **At most once.** Across all of a Model's questions, even those that fail, its store requests no
   state twice. That nothing calls your function except through the store is only tested.
-- **Rates.** The store never passes a list that has a negative, infinite or NaN rate, and keeps every
-  transition that has a positive rate and leads to another state.
+- **Rates.** When your function's list is read, it's never accepted with a negative, infinite or NaN
+  rate. What's made of it is exactly the transitions that have a positive rate and lead to another
+  state, with a finite total. That the total is right, and that the steps use them all, is only
+  tested.
 - **The state limit.** The explored set never exceeds `max_states`, and the step that requests a state
   only does so for an explored one. `meets_tolerance` is true exactly when the remainder is within
   the tolerance. That the tolerance is met unless the limit is reached is only tested.

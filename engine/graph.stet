@@ -104,6 +104,8 @@ fn request<State: Owned>(
 }
 
 fn Graph.listing_of(edit self, from: Size, transitions: [Transition<State>]) -> Listing {
+  require from < @listings.size
+
   claim result is not :not_requested
   claim @keeps_numbers_of(old self)
   claim every state: State { @was_requested(state) == (old self).was_requested(state) }
@@ -111,20 +113,23 @@ fn Graph.listing_of(edit self, from: Size, transitions: [Transition<State>]) -> 
     every transition in transitions { transition.rate >= 0.0 and transition.rate.is_finite() }
   }
 
-  // No transition is lost, however small its rate.
-  claim if result is :listed(listed) {
-    every transition in transitions {
-      transition.rate == 0.0 or transition.to == @state(from) or any edge in listed.edges {
-        edge.rate == transition.rate
-          and edge.to < @listings.size
-          and @state(edge.to) == transition.to
-      }
-    }
-  }
+  // No transition is lost, however small its rate, and none is added or merged with its twin.
+  spec source = old @state(from)
+
+  claim if result is :listed(listed) { @are_edges_for(listed.edges, ways_out(transitions, source)) }
+
+  // No clock could keep up with an infinite rate.
+  claim if result is :listed(listed) { listed.exit_rate.is_finite() }
 
   // The rough total only serves to name the rate that overflows it.
   var edges = List<Edge>(), rough_total = 0.0
-  for Transition { to, rate } in transitions {
+  for at, Transition { to, rate } in transitions {
+    invariant @keeps_numbers_of(old self)
+    invariant @are_edges_for(edges, ways_out(transitions[..at], source))
+
+    prove identical(transitions[..at + 1], transitions[..at] + [transitions[at]])
+    prove @listings.key_at(from) == source
+
     // Neither of these changes any chance, and a loop's rate would only speed up the clock.
     is_idle = rate == 0.0 or to == @state(from)
     if not is_idle { rough_total += rate }
@@ -137,11 +142,27 @@ fn Graph.listing_of(edit self, from: Size, transitions: [Transition<State>]) -> 
 
   // This can still overflow, by rates that were too small to change the rough total.
   exit_rate = sum_by_halves(edges, edge => edge.rate)
-  if not exit_rate.is_finite() and edges.last() is some(last) {
+  if not exit_rate.is_finite() {
+    last = edges.last() else panic("a total that overflows has a rate in it")
     return :refused(BadEdge { from, to: last.to, rate: last.rate })
   }
 
   :listed(Row { edges, exit_rate })
+}
+
+spec fn ways_out<State: Key + Copy + Owned>(
+  transitions: [Transition<State>],
+  from: State,
+) -> [Transition<State>] {
+  transitions.filter(way => way.rate != 0.0 and way.to != from)
+}
+
+spec fn Graph.are_edges_for(self, edges: [Edge], ways: [Transition<State>]) -> Bool {
+  edges.size == ways.size and every at, edge in edges {
+    edge.rate == ways[at].rate
+      and edge.to < @listings.size
+      and @listings.key_at(edge.to) == ways[at].to
+  }
 }
 
 fn Graph.number_of(edit self, state: State) -> Size {
