@@ -66,6 +66,12 @@ test "at the state limit, the answer says so and its bounds still hold" {
   expect late.chance(count => count == 12).holds(poisson_chance(10.0, 12))
 }
 
+test "a remainder that's only just above the tolerance isn't good enough, while there's room" {
+  var model = Model<Int>.new(0, crowd(_, 4.0))
+  nearly = model.at([1.0], Limits { max_states: each(1..20) })[0].remainder
+  expect model.at([1.0], Limits { tolerance: nearly * (1.0 - 1e-9) })[0].meets_tolerance
+}
+
 test "earlier questions make no difference to an answer" {
   var fresh = Model<Int>.new(5, crowd(_, 4.0)), used = Model<Int>.new(5, crowd(_, 4.0))
   _ = used.at([30.0], Limits { tolerance: 1e-14 })
@@ -90,6 +96,19 @@ test "a question that makes no sense is refused" {
   expect model.at([1.0, bad]) fails BadQuestion.time(_)
   expect model.at([1.0], Limits { tolerance: each(bad, 0.0, 1.0) }) fails BadQuestion.tolerance(_)
   expect model.at([], Limits { max_states: each(0, -1) }) fails BadQuestion.max_states(_)
+}
+
+fn refusal(times: [F64], limits: Limits) -> BadQuestion? {
+  var model = Model<Machine>.new(:up, machine)
+  _ = model.at(times, limits) catch BadQuestion(problem) { return problem }
+  none
+}
+
+test "a refusal names the value that makes no sense" {
+  expect refusal([1.0, -2.0, 3.0], Limits {}) == :time(-2.0)
+  expect refusal([1.0], Limits { tolerance: 1.5 }) == :tolerance(1.5)
+  expect refusal([1.0], Limits { max_states: -3 }) == :max_states(-3)
+  expect refusal([1.0], Limits { max_steps: -4 }) == :max_steps(-4)
 }
 
 test "a bad rate is refused each time that it's reached" {
@@ -134,6 +153,10 @@ test "a reward's rate has to be finite" {
   var model = Model<Int>.new(0, counter(_, 3.0))
   snapshot = model.at([1.0])[0]
   expect snapshot.reward(count => 1.0 / F64(count - 2)) fails BadReward { position: 2, .. }
+  _ = snapshot.reward(_ => -F64.infinity()) catch BadReward { rate, .. } {
+    expect rate == -F64.infinity()
+  }
+
   expect snapshot.visits[2].state == 2
 }
 

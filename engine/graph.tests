@@ -17,6 +17,11 @@ test "loops and rates of zero are left out" {
   expect graph.listings.size == 1
 }
 
+test "a loop's rate doesn't count toward the total" {
+  var graph = Graph<Text>.new("up")
+  expect graph.row(start, _ => ways([("up", 1e308), ("down", 1e308)])).exit_rate == 1e308
+}
+
 test "a bad rate is refused, even on a loop" {
   var graph = Graph<Text>.new("up")
   listed = ways([("slow", 1.0), (each("up", "down"), each(-1e-300, F64.infinity(), F64.nan()))])

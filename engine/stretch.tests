@@ -57,6 +57,19 @@ test "mass and time that are dropped are accounted for" {
   expect chance.is_near(1.0, 1e-14) and time.is_near(20.0, 1e-12)
 }
 
+test "mass that's dropped doesn't also go on to a state with many ways in" {
+  plan = Plan { rate: 2.0, duration: 20.0, negligible: 1e-3 }
+  spread = spread_from_zero(plan, (state, _) => {
+    :open(Row { edges: List.filled(64, Edge { to: state + 1, rate: 1.0 / 64.0 }), exit_rate: 1.0 })
+  })
+
+  expect spread.dropped.chance > 1e-3
+  expect (spread.tallies.sum(((_, tally)) => tally.chance) + spread.dropped.chance).is_near(
+    1.0,
+    1e-14,
+  )
+}
+
 test "a state that has emptied no longer sets the pace" {
   plan = Plan { rate: 1000.0, duration: 1.0, negligible: 1e-30 }
   spread = spread_from_zero(plan, (state, _) => match state {

@@ -54,6 +54,9 @@ test "a rate that the time's precision can't follow is refused" {
   var sweep = Sweep.new(1e-30)
   sweep.now = 1e6
   expect sweep.run_to(2e6, (state, _) => line([1.0, 1e300], state)) fails TooStiff { .. }
+  sweep.run_to(2e6, (state, _) => line([1.0, 1e300], state)) catch TooStiff { time, rate } {
+    expect time == 1e6 and rate == 1e300
+  }
 }
 
 test "mass that one stretch drops misses the time of every later one" {
