@@ -1,7 +1,20 @@
 # Notes
 
 ## Open questions about the spec
-None.
+- **Are rounds still near enough?** That was settled when the worst remainder seen was 12 times that
+  of taking one greatest leak at a time. But an unlikely path that's fast and endless can use up
+  every state before a likely, slow one gets its turn, and a higher limit can give a worse answer.
+  - The model: the start leaves at rate 996 for a line of 20 states, which is followed at rate 0.01,
+    and at rate 4 for an endless line, which is followed at rate 1,000.
+  - At time 5,000 with a tolerance of 0.01, a limit of 10,000 states uses 21 and leaves out 0.004.
+    A limit of 100,000 uses them all and leaves out everything. The default limit meets the
+    tolerance, but with a million states and in a minute. The bounds hold each time.
+  - The alternative is never to lower the bar by more than 2 in a round. That needs 21 states at
+    each of those limits, but makes the benchmark's large models up to about five times as slow.
+- **Should one limit bound a question's time?** `max_steps` counts steps, and a step's cost grows
+  with the states. A walk in three dimensions, at time 1e18 with a million steps, takes 2 seconds
+  with 10,000 states, and was stopped after four minutes with the default. So a caller has to lower
+  both limits. The alternative is a limit that counts each state that a step visits.
 
 ## Rules that must always hold
 1. No chance, expected time or remainder that I'm given is negative, infinite or a NaN.

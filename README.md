@@ -41,8 +41,10 @@ demo/main.stet is a longer example, with a record as its state.
 | `snapshot.visits` | Each explored state's chance and expected time. |
 | `model.first_arrival(times, is_target)` | An `Arrival` for each time: the `chance` of having reached a target, the expected `wait` up to that time, and a `stopped` snapshot that says which target came first. |
 
-A chance or a time comes as `Bounds { low, high }`, and the true value lies between them. For a
-chance, the gap is the snapshot's `remainder`, which is the probability that was left out.
+A chance or a time comes as `Bounds { low, high }`, and the true value lies between them, within
+rounding. For a chance, the gap is the snapshot's `remainder`, which is the probability that was
+left out. For a time, it can be as great as the remainder times the time asked about, so a time
+that's far off needs a smaller tolerance.
 
 Both questions take `Limits { tolerance: 1e-9, max_states: 1_000_000, max_steps: none }` as a last
 argument, and those are the defaults. **Reaching `max_states` isn't a failure:** the bounds are just
@@ -51,7 +53,9 @@ its chance.
 
 States are explored in rounds, greatest leaks first. On small drawn chains at the state limit, the
 remainder averages 6% above that of taking one greatest leak at a time. It's over twice as great in
-1 to 3 of 100, and 12 times at the worst seen. No ratio holds for every model.
+1 to 3 of 100, and 12 times at the worst seen. No ratio holds for every model. An unlikely path
+that's fast and endless can use up the states before a likely, slow one gets its turn. That can
+leave out nearly everything, where a lower `max_states` would have met the tolerance.
 
 A question fails with `BadQuestion` if a time or a limit makes no sense, and with `BadRate` if a rate
 is negative or isn't finite, in which case `model.last_refused()` gives the two states. `TooStiff`
@@ -62,8 +66,8 @@ what the state earns is beyond an F64.
 ## Cost and rounding
 The method is uniformization, which takes about one step for each jump that the fastest likely state
 would make in the time asked for. A question goes over that time several times, as it finds more
-states. So don't model an instant change as a huge rate. A model that comes to rest can be asked
-about any time, however far off.
+states. So don't model an instant change as a huge rate. Once a model has come to rest, a later time
+costs next to nothing, however far off it is. But one that's slow to get there takes every step.
 
 Each step visits the states that hold probability, and can add about 1e-16 of rounding to a chance,
 which the bounds don't include. It's under 1e-15 even where a state has 100,000 ways in or out. Each
