@@ -200,6 +200,7 @@ fn Stretch.tick(edit self, weight: Weight) {
   var dropped_mass = @dropped_mass
   for at, slot in @slots {
     invariant are_amounts(@kept), are_amounts(@inflows), are_amounts(@next_inflows)
+    invariant is_amount(dropped_mass)
 
     mass = replace(edit @kept[at], 0.0) + replace(edit @inflows[at], 0.0)
     prove is_amount(mass)
