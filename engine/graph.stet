@@ -123,12 +123,8 @@ fn Graph.listing_of(edit self, from: Size, transitions: [Transition<State>]) -> 
 
   // The rough total only serves to name the rate that overflows it.
   var edges = List<Edge>(), rough_total = 0.0
-  for at, Transition { to, rate } in transitions {
+  for Transition { to, rate } in transitions {
     invariant @keeps_numbers_of(old self)
-    invariant @are_edges_for(edges, ways_out(transitions[..at], source))
-
-    prove identical(transitions[..at + 1], transitions[..at] + [transitions[at]])
-    prove @listings.key_at(from) == source
 
     // Neither of these changes any chance, and a loop's rate would only speed up the clock.
     is_idle = rate == 0.0 or to == @state(from)

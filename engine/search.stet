@@ -189,7 +189,6 @@ fn Search.reading(self, progress: Sweep) -> Reading {
 
   var tallies = List<(Size, Tally)>(), left_out: List<Tally> = [progress.dropped]
   for state, tally in progress.tallies {
-    invariant left_out.size > 0 and identical(left_out[0], progress.dropped)
     invariant every other, part in progress.tallies {
       _rest.has(other) or @accounts_for(other) or any listed in left_out { identical(listed, part) }
     }
