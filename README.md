@@ -148,4 +148,4 @@ answers as ever.
 - That rounding doesn't grow with the number of ways into or out of a state, on generated models.
 - How near the rounds come to taking one greatest leak at a time, on a fixed sample of chains.
 - That the package can be added to a new project without an error, and that the example above runs
-  there. slow/release_in_project.sh, which is run by hand, also releases a program that uses it.
+  there. The scripts in slow/ do that, and release a program that uses it. They're run by hand.

@@ -2,6 +2,7 @@
 # Does what a new user does: adds the package to an empty project, runs README.md's example, and
 # builds a program of their own. Each of those checks the package again, and can reject what
 # `stet prove` accepts here. An argument names a command to run in place of that last build.
+# Run this from the package's folder, after any change to the code or its claims.
 set -eu
 
 package=$PWD
