@@ -1,6 +1,6 @@
 // Runs models that are too large for the ordinary tests, and compares them with their formulas.
 
-import state_chances { Limits, Model, Transition }
+import state_chances { Limits, Model, Snapshot, Transition }
 
 data WrongAnswer { about: Text }
 
@@ -74,9 +74,41 @@ fn check_default_state_limit() {
   check(snapshot.chance(_ => true).low.is_near(covered, 1e-10), "the tree's total")
 }
 
+// The start leads to a slow line of states 1 to 20, or rarely to a fast line of those below zero.
+fn fork(state: Int, fast_end: Int?) -> List<Transition<Int>> {
+  if state == 0 {
+    return [Transition { to: 1, rate: 996.0 }, Transition { to: -1, rate: 4.0 }]
+  }
+
+  if state == 20 or state == fast_end { return [] }
+  [Transition { to: state + state.sign(), rate: if state > 0 { 0.01 } else { 1000.0 } }]
+}
+
+fn check_slow_end(snapshot: Snapshot<Int>) {
+  check(snapshot.chance(state => state == 20).low.to_fixed(10) == "0.9959998240", "the slow end")
+}
+
+fn check_endless_fork(max_states: Int) {
+  var model = Model<Int>.new(0, fork(_, none))
+  snapshot = model.at([5000.0], Limits { max_states })[0]
+  check(snapshot.explored_count == max_states and not snapshot.meets_tolerance, "the fork's limit")
+  check(snapshot.remainder.to_fixed(10) == "0.0040000000", "the fork's remainder")
+  check_slow_end(snapshot)
+}
+
+fn check_fork_that_ends() {
+  var model = Model<Int>.new(0, fork(_, -50_000))
+  snapshot = model.at([5000.0], Limits { max_states: 100_000 })[0]
+  check(snapshot.explored_count == 50_021 and snapshot.meets_tolerance, "the whole fork")
+  check_slow_end(snapshot)
+}
+
 fn main() {
   check_many_ways_in()
   check_many_large_flows()
   check_long_chain()
   check_default_state_limit()
+  check_fork_that_ends()
+  check_endless_fork(30_000)
+  check_endless_fork(100_000)
 }
