@@ -1,5 +1,6 @@
 // Tries limits on steps, on small generated chains.
 
+import random
 import state_chances { Limits, Model, Snapshot, TooManySteps, TooStiff, Transition }
 
 type State = Int where 0 <= it < 4
@@ -97,4 +98,51 @@ test "a question with a limit comes to an end, whatever its rates and its time" 
   var model = Model<Int>.new(0, transitions(_, arrows)), fresh = copy model
   snapshots = ask(edit model, question, 30_000) catch TooStiff { .. } { return }
   if snapshots is not none { expect snapshots == ask(edit fresh, question, none) }
+}
+
+// A queue with side doors, which lead back to it or nowhere. The doors open from every length, or
+// else only from a lobby that the model starts in and never comes back to.
+data Shop { arrival_rate: F64, doors: List<F64>, return_rate: F64, has_lobby: Bool }
+
+type Spot = lobby | queue(Int) | outside(Size)
+
+fn shop_ways(spot: Spot, shop: Shop) -> List<Transition<Spot>> {
+  doors = List.filled_by(shop.doors.size, at => {
+    Transition<Spot> { to: :outside(at), rate: shop.doors[at] }
+  })
+
+  match spot {
+    :lobby => doors + [Transition { to: :queue(0), rate: 10.0 }]
+    :outside(_) => [Transition { to: :queue(0), rate: shop.return_rate }]
+    :queue(jobs) => {
+      ways: List<Transition<Spot>> = [
+        Transition { to: :queue(jobs + 1), rate: shop.arrival_rate },
+        Transition { to: :queue(jobs - 1), rate: if jobs > 0 { 10.0 } else { 0.0 } },
+      ]
+
+      if shop.has_lobby { ways } else { ways + doors }
+    }
+  }
+}
+
+// The most rounds are taken where the doors differ widely, and the state limit is tight.
+test "the steps that README.md advises are enough" {
+  var rng = random.new(each(0..300))
+  shop = Shop {
+    arrival_rate: 14.0 * rng.float(),
+    doors: List.filled_by(rng.below(20), _ => 10.0.pow(-1.0 - 7.0 * rng.float())),
+    return_rate: 5.0 * F64(rng.below(2)),
+    has_lobby: rng.below(2) == 0,
+  }
+
+  time = 1.0 + 15.0 * rng.float()
+  jumps = (shop.arrival_rate + 10.0 + shop.doors.sum()) * time
+  limits = Limits {
+    max_states: if rng.below(3) == 0 { 1_000_000 } else { 10 + rng.below(200) },
+    max_steps: (20.0 * jumps + 1000.0).to_int() else panic("the jumps are few"),
+  }
+
+  var model = Model<Spot>.new(if shop.has_lobby { :lobby } else { :queue(0) }, shop_ways(_, shop))
+  snapshot = model.at([time], limits)[0]
+  expect snapshot.meets_tolerance or snapshot.explored_count == limits.max_states
 }
