@@ -15,6 +15,10 @@ import ./sweep { Sweep }
 // would take years.
 const negligible_fraction = 1e-18
 
+// A scout only estimates, so it doesn't wait for a count of ticks that's less likely than this, or
+// than a thousandth of the tolerance if that's less.
+const greatest_rare = 1e-12
+
 // A scout's leaks tend to run a tenth low, so it has to get below this fraction of the tolerance.
 const scouting_margin = 0.8
 
@@ -30,7 +34,7 @@ data Pass { readings: List<Reading>, leaks: List<Leak> }
 type Purpose = measuring | scouting
 
 // `targets` has the target states that probability has reached.
-type Search { negligible: Amount, region: Region, targets: Set<Size> = Set() }
+type Search { negligible: Amount, rare: Amount, region: Region, targets: Set<Size> = Set() }
 
 // The model stops at any target. Those need no transitions, so they don't count as explored.
 pub fn run<State: Key + Copy + Owned>(
@@ -79,8 +83,9 @@ fn Search.new(tolerance: Amount, max_states: Int) -> Search {
   require max_states >= 1
 
   negligible = max(tolerance * negligible_fraction, F64.smallest_normal())
-  prove is_amount(negligible)
-  Search { negligible, region: Region.new(max_states) }
+  rare = min(tolerance / 1000.0, greatest_rare)
+  prove is_amount(negligible), is_amount(rare)
+  Search { negligible, rare, region: Region.new(max_states) }
 }
 
 // Scouts round after round, until little enough leaks out by the horizon or there's no more room.
@@ -129,7 +134,8 @@ fn Search.sweep<State: Key + Copy + Owned>(
   claim (old budget).covers_the_call(), budget.has_paid_since(old budget)
   claim if fails TooManySteps(_) { budget.is_spent() }
 
-  var progress = Sweep.new(@negligible), readings = List.filled(times.size, Reading {})
+  var progress = Sweep.new(@negligible, if purpose is :scouting { @rare } else { 0.0 })
+  var readings = List.filled(times.size, Reading {})
   numbered = List.filled_by(times.size, at => (at, times[at]))
   for (at, time) in numbered.sorted_by(((_, time)) => time) {
     invariant states.records_requests_since(old states), budget.has_paid_since(old budget)

@@ -132,7 +132,7 @@ fn leaks_near_the_bar(state: Int) -> List<Transition<Int>> {
 }
 
 test "a scout explores the leaks that reach the bar and no others, and a measurement none" {
-  var states = Graph<Int>.new(0), search = Search { negligible: 1e-30, region: Region.new(100) }
+  var states = Graph<Int>.new(0), search = Search.new(1e-12, 100)
   search.region.offer(graph.start, 1.0)
   search.region.grow([Leak { state: 3, chance: 0.5 }], 1e-9)
   expect search.region.bar == 0.05

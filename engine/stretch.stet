@@ -11,7 +11,8 @@ import ./poisson { Weight, Weights }
 import ./steps { Budget, TooManySteps }
 
 // The rate of the clock, how long it runs, and the mass that's too small to be worth following.
-pub data Plan { rate: Amount, duration: Amount, negligible: Amount }
+// Counts of ticks that are less likely than `rare` aren't weighed, even if they aren't negligible.
+pub data Plan { rate: Amount, duration: Amount, negligible: Amount, rare: Amount = 0.0 }
 
 // What to do with a closed state that probability has reached: open it, or ask again when it holds
 // a greater chance.
@@ -95,7 +96,7 @@ pub fn advance<E>(
 
 fn Plan.weights(self) -> Weights {
   prove is_amount(@rate * @duration)
-  poisson.weights(@rate * @duration, @negligible)
+  poisson.weights(@rate * @duration, max(@negligible, @rare))
 }
 
 fn Stretch.new(chances: [(Size, Amount)], plan: Plan) -> Stretch {

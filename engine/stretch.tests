@@ -106,3 +106,15 @@ test "a stretch that's outrun pays for the steps that it took, and not for those
   expect outcome == :outrun_by(3.0)
   expect budget.spend() fails TooManySteps { max_steps: 2 }
 }
+
+test "rare counts of ticks take no steps, and their chance is accounted for" {
+  plan = Plan { rate: 1.0, duration: 100.0, negligible: 1e-30, rare: 1e-12 }
+  var budget = Budget.new(190)
+  outcome = advance([(0, 1.0)], plan, edit budget, (state, _) => only_to(1 - state, 1.0))
+  :finished(spread) = outcome else panic("the clock is fast enough")
+  expect 1e-15 < spread.dropped.chance < 1e-12
+  expect (spread.tallies.sum(((_, tally)) => tally.chance) + spread.dropped.chance).is_near(
+    1.0,
+    1e-14,
+  )
+}

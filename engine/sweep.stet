@@ -23,6 +23,7 @@ pub TooStiff is Shown {
 
 pub type Sweep {
   negligible: Amount,
+  rare: Amount,
   now: Amount = 0.0,
   // The exit rate that the next stretch's clock has to keep up with.
   fastest: Amount = 0.0,
@@ -31,8 +32,9 @@ pub type Sweep {
   pub readonly dropped: Tally = Tally {},
 }
 
-pub fn Sweep.new(negligible: Amount) -> Sweep {
-  Sweep { negligible, tallies: Map.of_pairs([(graph.start, Tally { chance: 1.0 })]) }
+// `negligible` and `rare` go into each stretch's plan.
+pub fn Sweep.new(negligible: Amount, rare: Amount = 0.0) -> Sweep {
+  Sweep { negligible, rare, tallies: Map.of_pairs([(graph.start, Tally { chance: 1.0 })]) }
 }
 
 // Moves on to a later time. `judge` says which states are open, as it does for a stretch.
@@ -64,7 +66,7 @@ fn Sweep.next_stretch(self, stop: Amount) -> (Plan, Amount) fails TooStiff {
   if end <= @now { fail TooStiff { time: @now, rate: @fastest } }
 
   prove is_amount(rate), is_amount(end - @now)
-  (Plan { rate, duration: end - @now, negligible: @negligible }, end)
+  (Plan { rate, duration: end - @now, negligible: @negligible, rare: @rare }, end)
 }
 
 fn Sweep.chances(self) -> List<(Size, Amount)> {
