@@ -19,7 +19,7 @@ test "the last of the room goes to the greatest leaks, and a tie to the first" {
 test "a leak that's far below the greatest waits for a later round" {
   var region = region_of_start(100)
   region.grow(leaks_of([0.001, 0.5, 0.1]), 1e-9)
-  expect region.bar == 0.05
+  expect region.bar() == 0.05
   expect region.explored.keys() == [0, 2, 3]
 }
 
@@ -40,15 +40,46 @@ test "a round is bolder after one that added little, and more careful after one 
   region.grow(leaks_of([0.5]), 1e-9)
   expect region.next_factor() > 100.0
 
+  for state in 2..region.allowed_size { region.offer(state, 1.0) }
+  expect region.next_factor() < 2.1
+}
+
+test "a round is bold after one whose likeliest path went on past the allowance" {
+  var region = region_of_start(100)
+  region.grow(leaks_of([0.5]), 1e-9)
   for state in 2..50 { region.offer(state, 1.0) }
-  expect region.next_factor() == least_factor
+  expect region.next_factor() == greatest_factor
+}
+
+test "once a round's allowance is spent, the room is kept for leaks near the greatest" {
+  var region = region_of_start(100)
+  region.grow(leaks_of([0.6]), 1e-9)
+  for state in 2..200 { region.offer(state, 0.19) }
+  expect region.explored.size == 19
+
+  for state in 2..200 { region.offer(state, 0.2) }
+  expect region.is_full()
+}
+
+test "the last state of the room is never part of an allowance" {
+  var region = region_of_start(each(3..20))
+  for state in 1..(region.max_states - 2) { region.offer(state, 1.0) }
+  region.grow([Leak { state: 100, chance: 0.6 }], 1e-9)
+  region.offer(101, 0.19)
+  expect region.explored.has(100) and not region.is_full()
+}
+
+test "the greatest limit gives an allowance too" {
+  var region = region_of_start(Int.max_value())
+  region.grow(leaks_of([0.5]), 1e-9)
+  expect region.has_allowance()
 }
 
 test "the bar falls in every round, even if the leak stays just above the tolerance" {
   var region = region_of_start(1_000_000), last_bar = 1.0
   for state in 1..10 {
     region.grow([Leak { state, chance: 1.1e-9 }], 1e-9)
-    expect region.bar <= last_bar / 2.0
-    last_bar = region.bar
+    expect region.bar() <= last_bar / 2.0
+    last_bar = region.bar()
   }
 }

@@ -165,7 +165,7 @@ fn Search.judge<State: Key + Copy + Owned>(
 ) -> Verdict {
   // A state is explored only once its leak reaches the bar, and only an explored one is requested.
   claim every other in @region.explored {
-    (old @region.explored).has(other) or other == state and chance >= old @region.bar
+    (old @region.explored).has(other) or other == state and chance >= (old @region).bar()
   }
 
   claim if graph.request called { @region.explored.has(state) }
@@ -178,7 +178,7 @@ fn Search.judge<State: Key + Copy + Owned>(
   if purpose is :scouting { @region.offer(state, chance) }
   if @region.explored.has(state) { return :open(states.row(state, transitions)) }
   may_grow = purpose is :scouting and not @region.is_full()
-  :closed_until(if may_grow { @region.bar } else { F64.infinity() })
+  :closed_until(if may_grow { @region.bar() } else { F64.infinity() })
 }
 
 fn Search.accounts_for(self, state: Size) -> Bool {

@@ -135,7 +135,7 @@ test "a scout explores the leaks that reach the bar and no others, and a measure
   var states = Graph<Int>.new(0), search = Search.new(1e-12, 100)
   search.region.offer(graph.start, 1.0)
   search.region.grow([Leak { state: 3, chance: 0.5 }], 1e-9)
-  expect search.region.bar == 0.05
+  expect search.region.bar() == 0.05
 
   var budget = Budget.new(none)
   _ = search.sweep(edit states, edit budget, leaks_near_the_bar, _ => false, [100.0], :measuring)
