@@ -4,6 +4,8 @@
 // that favors a fast path. So a round has a low bar for an allowance of states, and then a high
 // one, which keeps the rest of the room for leaks that are near the greatest.
 
+import ./branches { Branches }
+
 // One round lowers the bar for exploring a state by a factor between these. A small factor follows
 // the order of the leaks more closely, and a large one needs fewer rounds.
 const least_factor = 2.0
@@ -25,6 +27,7 @@ pub type Region {
   // The low bar holds until this many states are explored.
   allowed_size: Int = 1,
   last_round: Round? = none,
+  branches: Branches = Branches.new(),
 }
   claim @explored.size <= @max_states
   claim not (@low_bar < 0.0 or @high_bar < 0.0 or @high_bar < @low_bar)
@@ -68,15 +71,20 @@ pub fn Region.offer(edit self, state: Size, chance: F64) {
 pub fn Region.grow(edit self, leaks: [Leak], tolerance: F64) {
   require not leaks.is_empty()
 
-  // Both bars are at most half of the last. The low one is at least a thousandth of the greatest
-  // leak or of the last bar, and the high one is at least a third.
   spec last_bar = (old self).bar()
 
-  claim not (@low_bar > last_bar / 2.0 or @high_bar > last_bar / 2.0)
+  // Both bars are at most half of the last, except in the few rounds that make a branch wait.
+  claim @branches.waits == old @branches.waits + 1
+    or @branches.waits == old @branches.waits
+      and not (@low_bar > last_bar / 2.0 or @high_bar > last_bar / 2.0)
+
+  // The low one is at least a thousandth of the greatest leak or of the last bar, and the high one
+  // is at least a third. Neither is above the greatest leak.
   claim any greatest in leaks {
     (every leak in leaks { leak.chance <= greatest.chance })
       and not (@low_bar < min(greatest.chance, last_bar) / 1000.0)
       and not (@high_bar < min(greatest.chance, last_bar) / 3.0)
+      and not (@high_bar > greatest.chance)
   }
 
   // At least an eighth of the room is kept for leaks that reach the high bar.
@@ -104,6 +112,9 @@ pub fn Region.grow(edit self, leaks: [Leak], tolerance: F64) {
 fn Region.plan_round(edit self, ranked: [Leak], tolerance: F64) {
   require not ranked.is_empty()
 
+  // A fast path may be what spent the last allowance, and it shouldn't get another.
+  if not @has_allowance() or not @branches.have_parted() { @branches.note(ranked) }
+
   // Leaks that are all below this would use only an eighth of the tolerance between them.
   harmless = tolerance / (8.0 * F64(ranked.size))
   factor = @next_factor()
@@ -111,8 +122,8 @@ fn Region.plan_round(edit self, ranked: [Leak], tolerance: F64) {
   careful_bar = next_bar(@bar(), ranked[0].chance, careful_factor, harmless)
 
   @allowed_size = @next_allowed_size()
-  @low_bar = low_bar
-  @high_bar = max(low_bar, careful_bar)
+  @low_bar = @branches.raise(low_bar, careful_bar, ranked, tolerance)
+  @high_bar = max(@low_bar, careful_bar)
   @last_round = Round { factor, size_before: @explored.size }
 }
 

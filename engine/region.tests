@@ -18,9 +18,16 @@ test "the last of the room goes to the greatest leaks, and a tie to the first" {
 
 test "a leak that's far below the greatest waits for a later round" {
   var region = region_of_start(100)
-  region.grow(leaks_of([0.001, 0.5, 0.1]), 1e-9)
+  region.grow(leaks_of([0.001, 0.5, 0.2]), 1e-9)
   expect region.bar() == 0.05
   expect region.explored.keys() == [0, 2, 3]
+}
+
+test "a branch that's below a third of the greatest leak waits too" {
+  var region = region_of_start(100)
+  region.grow(leaks_of([0.001, 0.5, 0.1]), 1e-9)
+  expect region.bar() == 0.101
+  expect region.explored.keys() == [0, 2]
 }
 
 test "a leak that the tolerance can easily afford is left alone" {
@@ -82,4 +89,12 @@ test "the bar falls in every round, even if the leak stays just above the tolera
     expect region.bar() <= last_bar / 2.0
     last_bar = region.bar()
   }
+}
+
+test "a path that spent one round's allowance waits in the next" {
+  var region = region_of_start(10_000)
+  region.grow(leaks_of([0.5, 0.5]), 1e-9)
+  for state in 3..1000 { region.offer(state, 0.01) }
+  region.grow([Leak { state: 1000, chance: 0.01 }, Leak { state: 1001, chance: 0.1 }], 1e-9)
+  expect region.explored.has(1001) and not region.explored.has(1000)
 }

@@ -67,3 +67,15 @@ test "a second slow path comes before a fast one that's less likely still" {
   expect snapshot.remainder.to_fixed(10) == "0.0001000000"
   expect snapshot.chance(place => place == :along(1, 30)).low_text() == "0.0098949459"
 }
+
+test "a limit with no state to spare is all spent on the slow paths" {
+  var model = fork_of([slow(900.0, 30), slow(90.0, 30), slow(9.0, 30), fast(1.0)])
+  snapshot = model.at([5000.0], Limits { max_states: 91 })[0]
+  expect snapshot.remainder.to_fixed(10) == "0.0010000000"
+}
+
+test "a fast path that the tolerance can afford waits for a slow one that's only a little likelier" {
+  var model = fork_of([slow(980.0, 20), slow(12.0, 20), fast(8.0)])
+  snapshot = model.at([5000.0], Limits { tolerance: 0.011, max_states: 10_000 })[0]
+  expect snapshot.meets_tolerance and snapshot.explored_count == 41
+}
