@@ -79,3 +79,9 @@ test "a fast path that the tolerance can afford waits for a slow one that's only
   snapshot = model.at([5000.0], Limits { tolerance: 0.011, max_states: 10_000 })[0]
   expect snapshot.meets_tolerance and snapshot.explored_count == 41
 }
+
+test "a fast path that the tolerance can only just afford is left alone" {
+  var model = the_fork()
+  snapshot = model.at([5000.0], Limits { tolerance: each(0.0049, 0.004001), max_states: 1000 })[0]
+  expect snapshot.meets_tolerance and snapshot.explored_count == 21
+}
