@@ -19,9 +19,6 @@ const negligible_fraction = 1e-18
 // than a thousandth of the tolerance if that's less.
 const greatest_rare = 1e-12
 
-// A scout's leaks tend to run a tenth low, so it has to get below this fraction of the tolerance.
-const scouting_margin = 0.8
-
 // The tallies of the explored states and the targets at one time, and the tally of all the rest.
 pub data Reading { tallies: List<(Size, Tally)> = [], remainder: Tally = Tally {} }
 
@@ -109,7 +106,10 @@ fn Search.scout<State: Key + Copy + Owned>(
     invariant states.records_requests_since(old states), budget.has_paid_since(old budget)
 
     leaks = @sweep(edit states, edit budget, transitions, is_target, [horizon], :scouting).leaks
-    is_enough = leaks.sum(leak => leak.chance) <= tolerance * scouting_margin
+
+    // A scout's leaks tend to run low, but a margin could only be won by following a path that the
+    // tolerance can afford, and that may have no end. The measurement decides.
+    is_enough = leaks.sum(leak => leak.chance) <= tolerance
     if is_enough or leaks.is_empty() { break }
     @region.grow(leaks, tolerance)
   }
