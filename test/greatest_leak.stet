@@ -96,9 +96,9 @@ fn check_at_the_state_limit(edit rng: random.Rng) {
   typical = (ratios.sum(ratio => ratio.ln()) / F64(chain_count)).exp()
   doubled = F64(ratios.count(ratio => ratio > 2.0)) / F64(chain_count)
   check_at_most("the disagreement on the same states", disagreement, 1e-11)
-  check_at_most("the geometric mean of the remainders' ratios", typical, 1.07)
-  check_at_most("the share of chains with over twice the remainder", doubled, 0.015)
-  check_at_most("the worst ratio", ratios.max() else 0.0, 10.0)
+  check_at_most("the geometric mean of the remainders' ratios", typical, 1.05)
+  check_at_most("the share of chains with over twice the remainder", doubled, 0.005)
+  check_at_most("the worst ratio", ratios.max() else 0.0, 4.0)
 }
 
 fn check_at_the_tolerance(edit rng: random.Rng) {
