@@ -26,6 +26,8 @@ pub fn Branches.have_parted(self) -> Bool { @chances.size > 1 }
 
 // Supposes that each leak is on a path of its own, if there are few of them.
 pub fn Branches.note(edit self, leaks: [Leak]) {
+  claim @waits == old @waits
+
   if leaks.size <= most_branches { @chances = Map.of(leaks, leak => (leak.state, leak.chance)) }
 }
 
@@ -35,7 +37,7 @@ fn Branches.has(self, leak: Leak) -> Bool {
 
 // Returns the low bar, raised if it would let in a branch that should wait. One should if it's
 // below the careful bar, or if the tolerance can afford it and there's a greater leak to explore
-// first. The leaks are ranked from the greatest down.
+// first.
 pub fn Branches.raise(
   edit self,
   low_bar: F64,
@@ -44,12 +46,32 @@ pub fn Branches.raise(
   tolerance: F64,
 ) -> F64 {
   require not ranked.is_empty()
+  proved require region.is_ranked(ranked)
+
+  // The bar only changes in a round that counts as a wait, and never falls.
+  claim @waits == old @waits + 1 or @waits == old @waits and identical(result, low_bar)
+  claim not (result < low_bar)
+  claim identical(result, low_bar) or result < careful_bar or result < ranked[0].chance
+
+  // While there are waits left, the bar clears every branch that's below the careful bar.
+  claim if old @waits < 5 and careful_bar <= ranked[0].chance {
+    every leak in ranked {
+      if @has(leak) and leak.chance >= low_bar and leak.chance * 1.01 < careful_bar {
+        result >= leak.chance * 1.01
+      }
+    }
+  }
 
   if @waits >= most_waits { return low_bar }
   waiting = ranked.first_where(leak => {
     ahead = if leak.chance <= tolerance { ranked[0].chance } else { careful_bar }
     leak.chance >= low_bar and leak.chance * clearance < ahead and @has(leak)
   }) else return low_bar
+
+  prove waiting.chance * clearance >= waiting.chance
+  prove every leak in ranked {
+    if leak.chance <= waiting.chance { leak.chance * clearance <= waiting.chance * clearance }
+  }
 
   @waits += 1
   waiting.chance * clearance
