@@ -210,9 +210,9 @@ fn Region.wanted_growth(self) -> F64 {
 fn Region.next_factor(self) -> F64 {
   claim not (result > 1000.0 or result < 2.0)
 
-  // States that passed even the high bar say nothing about the factor. The likeliest path is long,
-  // so each round is costly, and the allowance is there if this proves too bold.
-  if @explored.size > @allowed_size { return greatest_factor }
+  // If most of the states passed even the high bar, their number says nothing about the factor. The
+  // likeliest path is long, so rounds are costly, and the allowance is there if this is too bold.
+  if @explored.size / 2 > @allowed_size { return greatest_factor }
 
   factor = match @last_round {
     some(last) if last.size_before < @explored.size => {

@@ -51,10 +51,13 @@ test "a round is bolder after one that added little, and more careful after one 
   expect region.next_factor() < 2.1
 }
 
-test "a round is bold after one whose likeliest path went on past the allowance" {
+test "a round is bold after one whose likeliest path went on far past the allowance" {
   var region = region_of_start(100)
   region.grow(leaks_of([0.5]), 1e-9)
-  for state in 2..50 { region.offer(state, 1.0) }
+  for state in 2..30 { region.offer(state, 1.0) }
+  expect region.next_factor() == least_factor
+
+  for state in 30..50 { region.offer(state, 1.0) }
   expect region.next_factor() == greatest_factor
 }
 
