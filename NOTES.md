@@ -1,20 +1,7 @@
 # Notes
 
 ## Open questions about the spec
-- **Are rounds still near enough?** That was settled when the worst remainder seen was 12 times that
-  of taking one greatest leak at a time. But an unlikely path that's fast and endless can use up
-  every state before a likely, slow one gets its turn, and a higher limit can give a worse answer.
-  - The model: the start leaves at rate 996 for a line of 20 states, which is followed at rate 0.01,
-    and at rate 4 for an endless line, which is followed at rate 1,000.
-  - At time 5,000 with a tolerance of 0.01, a limit of 10,000 states uses 21 and leaves out 0.004.
-    A limit of 100,000 uses them all and leaves out everything. The default limit meets the
-    tolerance, but with a million states and in a minute. The bounds hold each time.
-  - The alternative is never to lower the bar by more than 2 in a round. That needs 21 states at
-    each of those limits, but makes the benchmark's large models up to about five times as slow.
-- **Should one limit bound a question's time?** `max_steps` counts steps, and a step's cost grows
-  with the states. A walk in three dimensions, at time 1e18 with a million steps, takes 2 seconds
-  with 10,000 states, and was stopped after four minutes with the default. So a caller has to lower
-  both limits. The alternative is a limit that counts each state that a step visits.
+None.
 
 ## Rules that must always hold
 1. No chance, expected time or remainder that I'm given is negative, infinite or a NaN.
@@ -25,19 +12,26 @@
    out of steps.
 5. No more states are explored than I allowed, and the remainder is only above my tolerance if that
    limit was reached, or the tolerance is too small for an F64 to meet (below about 1e-290).
-6. The states that I allowed are spent where the most probability leaks out:
+6. The states that I allowed are spent where the most probability leaks out, however fast or slow
+   each path is:
    - A state is explored only once its leak reaches the round's bar.
    - A round begins with the known leaks that reach it, and passes none over for a smaller one.
-   - Each bar is at most half of the last. It's at least a thousandth of the greatest known leak, or
-     of the last bar if that's lower.
+   - A round's low bar is at least a thousandth of the greatest known leak, or of the last bar if
+     that's lower. It holds for an allowance of states, which leaves at least an eighth of the room.
+     After that the bar is at least a third.
+   - Both bars are at most half of the last, except in up to five rounds in which the low bar is
+     kept above a branch that has to wait.
    - On the sample in test/greatest_leak.stet, beside taking one greatest leak at a time: at the
-     state limit, the remainder is at most 7% greater as a geometric mean, over twice as great in at
-     most 1.5% of the chains, and never over 10 times. Meeting a tolerance takes at most a quarter
+     state limit, the remainder is at most 5% greater as a geometric mean, over twice as great in at
+     most 0.5% of the chains, and never over 4 times. Meeting a tolerance takes at most a quarter
      more states in all.
+   - On forks like those in test/drawn_forks.stet, at every limit, the remainder is within the
+     tolerance, or at most 10 times that of taking one greatest leak at a time. Where a few states
+     would meet the tolerance, an unlikely path doesn't take the question anywhere near the limit.
 7. A rate, a time or a limit that makes no sense is refused, and never turned into an answer.
 8. The package can be added to a new project without an error.
 9. A question never takes more steps than I allowed, and a limit that's enough never changes an
-   answer.
+   answer. README.md's advice on how many to allow is enough.
 
 ## Other rules
 - A transition to the same state, or with a rate of zero, is ignored. Two to the same state add up.

@@ -51,17 +51,31 @@ argument, and those are the defaults. **Reaching `max_states` isn't a failure:**
 wider, and the snapshot's `meets_tolerance` is false. For a rare event, set the tolerance well below
 its chance.
 
-States are explored in rounds, greatest leaks first. On small drawn chains at the state limit, the
-remainder averages 6% above that of taking one greatest leak at a time. It's over twice as great in
-1 to 3 of 100, and 12 times at the worst seen. No ratio holds for every model. An unlikely path
-that's fast and endless can use up the states before a likely, slow one gets its turn. That can
-leave out nearly everything, where a lower `max_states` would have met the tolerance.
-
 A question fails with `BadQuestion` if a time or a limit makes no sense, and with `BadRate` if a rate
 is negative or isn't finite, in which case `model.last_refused()` gives the two states. `TooStiff`
 means that a step would be lost in the rounding of the time, and `TooManySteps` that the question
 needs more than `max_steps`. A reward fails with `BadReward` if a state's rate isn't finite, or if
 what the state earns is beyond an F64.
+
+## Where the states are spent
+States are explored in rounds, greatest leaks first, and a path doesn't get ahead of a much likelier
+one by being faster. Where paths part, one that's under a third as likely as the likeliest waits its
+turn. A path that's found in the middle of a round can only take that round's allowance of states.
+
+Beside taking one greatest leak at a time, this is the remainder at the state limit:
+- **On small drawn chains,** it averages 4% more, and is 2.6 times as great at the worst seen.
+- **On drawn forks,** with up to three slow lines and two endless fast ones, it's within ten times
+  at every limit, and 6.5 times at the worst seen. Where a few states would meet the tolerance, the
+  question stays far from the limit.
+
+No ratio holds for every model, and a slightly higher limit can give a worse answer. These are the
+limits that are left:
+- Paths within a factor of three count as equally likely, so a fast one can take the states from
+  several such. With up to 16 slow lines, the worst seen was 43 times the remainder.
+- Paths only wait where there are at most 64 leaks, for five rounds of a question, and while their
+  own leaks stay the same. Otherwise an unlikely one can take an allowance in each round. That's
+  2,000 states at first with the default limit, and near the limit it's seven eighths of the room. A
+  likely path that needs more than the rest is left unfinished.
 
 ## Cost and rounding
 The method is uniformization, which takes about one step for each jump that the fastest likely state
@@ -75,11 +89,11 @@ snapshot keeps its own list of states. These times are from bench/main.stet, on 
 
 | Model | States | Steps in all | Time |
 |-|-:|-:|-:|
-| Four machines over ten years | 4 | 35,000,000 | 1.5 s |
-| A walk in three dimensions, at 200 times | 41,000 | 6,900 | 6 s, in 520 MB |
-| The same walk, at one later time | 500,000 | 2,700 | 12 s, in 240 MB |
-| A count of 100,000 arrivals | 102,000 | 800,000 | 17 s |
-| The walk, later still, stopped by the state limit | 1,000,000 | 6,500 | 80 s, in 450 MB |
+| Four machines over ten years | 4 | 34,000,000 | 1.5 s |
+| A walk in three dimensions, at 200 times | 41,000 | 6,800 | 6 s, in 520 MB |
+| The same walk, at one later time | 520,000 | 2,600 | 12 s, in 300 MB |
+| A count of 100,000 arrivals | 102,000 | 640,000 | 13 s |
+| The walk, later still, stopped by the state limit | 1,000,000 | 5,800 | 55 s, in 470 MB |
 
 ## Limiting the steps
 **By default nothing limits the steps,** so one mistyped rate or time can keep a question running
@@ -95,7 +109,7 @@ answers as ever.
 
 - **To be enough,** allow roughly 20 steps for each jump of the fastest likely state, which is its
   total rate times the latest time, and 1,000 more for each time that you ask about. A tolerance far
-  below the default takes more. The queue at the top of this page makes 152 jumps, in 1,900 steps.
+  below the default takes more. The queue at the top of this page makes 152 jumps, in 1,650 steps.
 - **To be quick,** reckon on 10 ns a step for each state that holds probability, or more if states
   have many transitions. A million steps suits most small models, and takes a fraction of a second
   with a few states. With a million states it takes hours, so lower `max_states` as well.
@@ -128,8 +142,11 @@ answers as ever.
   the tolerance. That the tolerance is met unless the limit is reached is only tested.
 - **Where states are spent.** A state is explored only once the leak that was found for it reaches
   the round's bar. A round begins with the known leaks that do, and passes none over for a smaller
-  one. Each bar is at most half of the last, and at least a thousandth of the greatest known leak, or
-  of the last bar if that's lower. Finding the leaks is only tested.
+  one. It has a low bar for its allowance, and a high one for the rest of the room, which is at least
+  an eighth. The low bar is at least a thousandth of the greatest known leak, or of the last bar if
+  that's lower, and the high one is at least a third. Neither is above that leak. Both are at most
+  half of the last bar, except in up to five rounds that make a path wait. Finding the leaks, and
+  that the right paths wait, are only tested.
 - **Parts of the remainder.** Inside the engine, it's never less than what was dropped as negligible,
   or than any one unexplored state's share. The time that's dropped covers each later stretch in
   full. That the remainder is the whole sum of these is only tested.
@@ -146,6 +163,8 @@ answers as ever.
   matrix exponential on generated chains. That comparison is in proportion to each value, so it
   covers chances that are far below the tolerance.
 - That rounding doesn't grow with the number of ways into or out of a state, on generated models.
-- How near the rounds come to taking one greatest leak at a time, on a fixed sample of chains.
+- How near the rounds come to taking one greatest leak at a time, on fixed samples of chains and
+  of forks.
+- That the advice on steps is enough, on a fixed sample of queues.
 - That the package can be added to a new project without an error, and that the example above runs
   there. The scripts in slow/ do that, and release a program that uses it. They're run by hand.
