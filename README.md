@@ -68,10 +68,10 @@ Beside taking one greatest leak at a time, this is the remainder at the state li
   at every limit, and 6.5 times at the worst seen. Where a few states would meet the tolerance, the
   question stays far from the limit.
 
-No ratio holds for every model, and a slightly higher limit can give a worse answer. These are the
-limits that are left:
+No ratio holds for every model, and a higher limit can still give a worse answer. On forks with up
+to 16 slow lines, the worst seen was 43 times. These are the limits that are left:
 - Paths within a factor of three count as equally likely, so a fast one can take the states from
-  several such. With up to 16 slow lines, the worst seen was 43 times the remainder.
+  several such.
 - Paths only wait where there are at most 64 leaks, for five rounds of a question, and while their
   own leaks stay the same. Otherwise an unlikely one can take an allowance in each round. That's
   2,000 states at first with the default limit, and near the limit it's seven eighths of the room. A

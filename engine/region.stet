@@ -70,6 +70,9 @@ pub fn Region.offer(edit self, state: Size, chance: F64) {
         or other == state and chance >= (old self).bar() and old @explored.size < @max_states)
   }
 
+  // The room beyond the allowance only goes to leaks that reach the high bar.
+  claim if @explored.size > max(old @explored.size, @allowed_size) { chance >= @high_bar }
+
   if chance >= @bar() and not @is_full() { @explored.add(state) }
 }
 
