@@ -8,10 +8,12 @@ None.
 2. The chances at a time and the remainder add up to one, within rounding.
 3. The remainder is honest: the true answer is never below what I'm told, and never above it by
    more than the remainder, within rounding.
-4. My function is never asked twice for the same state's transitions, even after a question has run
-   out of steps.
+4. My functions are never asked the same thing twice, even after a question has run out of steps:
+   a state, or on a schedule a state and a kind, or a state and an event. They're only asked about
+   explored states, and about kinds and events that a question reaches.
 5. No more states are explored than I allowed, and the remainder is only above my tolerance if that
-   limit was reached, or the tolerance is too small for an F64 to meet (below about 1e-290).
+   limit was reached, or the tolerance is too small for an F64 to meet (below about 1e-290). On a
+   schedule a state counts once, whatever kinds and events it's explored under.
 6. The states that I allowed are spent where the most probability leaks out, however fast or slow
    each path is:
    - A state is explored only once its leak reaches the round's bar.
@@ -28,10 +30,16 @@ None.
    - On forks like those in test/drawn_forks.stet, at every limit, the remainder is within the
      tolerance, or at most 10 times that of taking one greatest leak at a time. Where a few states
      would meet the tolerance, an unlikely path doesn't take the question anywhere near the limit.
-7. A rate, a time or a limit that makes no sense is refused, and never turned into an answer.
+7. A rate, a chance, a schedule, a time or a limit that makes no sense is refused, and never turned
+   into an answer.
 8. The package can be added to a new project without an error.
 9. A question never takes more steps than I allowed, and a limit that's enough never changes an
-   answer. README.md's advice on how many to allow is enough.
+   answer. README.md's advice on how many to allow is enough. Each period that's entered takes at
+   least one step, and a fast period costs only for its own length.
+10. Each period's rates apply for exactly its own time, and each event happens exactly once at its
+    time, to all states at once. So cutting a period in two, writing the repeats out, or asking
+    about more times changes no answer by more than the remainder and rounding.
+11. An event never moves anything out of a target, or out of the remainder.
 
 ## Other rules
 - A transition to the same state, or with a rate of zero, is ignored. Two to the same state add up.
@@ -40,8 +48,12 @@ None.
 - The limits apply to each question separately, and earlier questions don't change an answer.
 - A question about time zero alone takes no steps. Reaching each later time takes at least one, even
   for a model that's at rest.
-- A question fails for whichever it meets first: a bad rate, a rate that's too stiff, or the end of
-  its steps.
+- A question fails for whichever it meets first: a bad rate or chance, a rate that's too stiff, or
+  the end of its steps. But a period that's too stiff is refused before any step is taken.
+- An event's chance of zero is ignored, and two for the same state add up. A chance of moving to the
+  same state counts toward the total. A total that's just over one is scaled down to one.
+- A bad chance is only noticed in a state that's explored, and that holds probability at the event.
+- Where the last kind is kept, the last period's event happens once, at its end.
 - Times may be unsorted or repeated, and the answers come in the same order. No times, no answers.
 - A start that's a target is reached at time zero. Targets don't count toward `max_states`, and a
   first-arrival question doesn't request their transitions.
