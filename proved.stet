@@ -1,11 +1,16 @@
 // A generic function is only proved for the types and the functions that it's given, so this gives
 // them some. The package's users can't import it.
 
-import ./engine/graph { Graph, Row }
+import ./engine/graph { Cause, Graph, Row }
 import ./state_chances { Arrival, Bounds, Limits, Model, Reward, Snapshot, Transition }
 
-pub fn row_of(edit states: Graph<Int>, number: Size, listed: List<Transition<Int>>) -> Row {
-  states.row(number, _ => listed)
+pub fn row_of(
+  edit states: Graph<Int>,
+  number: Size,
+  cause: Cause,
+  listed: List<Transition<Int>>,
+) -> Row {
+  states.row(number, cause, (_, _) => listed)
 }
 
 pub fn at(edit model: Model<Int>, times: [F64], limits: Limits) -> List<Snapshot<Int>> {

@@ -92,7 +92,10 @@ pub fn Model.at(edit self, times: [F64], limits: Limits = Limits {}) -> List<Sna
   }
 
   // No state is requested twice, in this question or in any other, even if one of them fails.
-  claim before graph.request<State>(state, _) { graph.is_first_request(state, old @states) }
+  claim before graph.request<State>(state, cause, _) {
+    graph.is_first_request(state, cause, old @states)
+  }
+
   claim @states.records_requests_since(old @states)
 
   // No more steps are taken than the limit allows, and running out means that all of them were.
@@ -123,7 +126,10 @@ pub fn Model.first_arrival(
     }
   }
 
-  claim before graph.request<State>(state, _) { graph.is_first_request(state, old @states) }
+  claim before graph.request<State>(state, cause, _) {
+    graph.is_first_request(state, cause, old @states)
+  }
+
   claim @states.records_requests_since(old @states)
 
   claim steps.keeps_to(limits.max_steps)
@@ -158,7 +164,10 @@ fn Model.snapshots(
     every at, snapshot in result { answers(snapshot, times[at], limits) }
   }
 
-  claim before graph.request<State>(state, _) { graph.is_first_request(state, old @states) }
+  claim before graph.request<State>(state, cause, _) {
+    graph.is_first_request(state, cause, old @states)
+  }
+
   claim @states.records_requests_since(old @states)
 
   claim steps.keeps_to(limits.max_steps)
@@ -168,13 +177,13 @@ fn Model.snapshots(
   var budget = Budget.new(checked.max_steps)
   findings = search.run(
     edit @states,
-    @transitions,
+    (state, _) => @transitions(state),
     is_target,
     checked.times,
     checked.tolerance,
     checked.max_states,
     edit budget,
-  ) catch BadEdge { from, to, rate } {
+  ) catch BadEdge { from, to, rate, .. } {
     @refused = (from, to)
     fail BadRate { rate }
   }

@@ -1,13 +1,17 @@
-// Numbers the user's states, and remembers each one's transitions so that they're requested once.
+// Numbers the user's states, and remembers each one's transitions for each cause, so that they're
+// requested once.
 
 import ./amounts { Amount, sum_by_halves }
 
 // A way out of a state, and how many times it would be taken for each unit of time spent there.
 pub data Transition<State: Owned> { to: State, rate: F64 }
 
+// What moves the states: the rates of a kind of period, by its number.
+pub type Cause = kind(Size)
+
 // A transition, by its states' numbers, whose rate is negative, isn't finite or makes the total
 // overflow.
-pub data BadEdge { from: Size, to: Size, rate: F64 }
+pub data BadEdge { from: Size, to: Size, cause: Cause, rate: F64 }
 
 // A transition to another state, by that state's number.
 pub data Edge { to: Size, rate: Amount }
@@ -16,99 +20,118 @@ pub data Edge { to: Size, rate: Amount }
 pub data Row { edges: List<Edge> = [], exit_rate: Amount = 0.0 }
 
 // A refusal is remembered too, so that a later question doesn't request the state again.
-type Listing = not_requested | listed(Row) | refused(BadEdge)
+type Listing = listed(Row) | refused(BadEdge)
 
-// A state's number is its position in the map.
-pub type Graph<State: Key + Copy + Owned> { listings: Map<State, Listing> }
+// A state's number is its position in the set.
+pub type Graph<State: Key + Copy + Owned> {
+  states: Set<State> = Set(),
+  listings: Map<(Size, Cause), Listing> = Map(),
+}
+  claim every key, _ in @listings { key.0 < @states.size }
 
 // The number of the state that a graph is made with.
 pub const start = 0
 
 pub fn Graph.new(first: State) -> Graph<State> {
-  var graph = Graph<State> { listings: Map() }
+  var graph = Graph<State> {}
   _ = graph.number_of(first)
   graph
 }
 
 pub fn Graph.state(self, number: Size) -> read State {
-  claim number < @listings.size
+  claim number < @states.size
 
-  if number >= @listings.size { panic("the number came from this graph") }
-  @listings.key_at(number)
+  if number >= @states.size { panic("the number came from this graph") }
+  @states.key_at(number)
 }
 
 // Returns a state's row, and requests its transitions if this is the first time.
-pub fn Graph.row(edit self, number: Size, transitions: fn(State) -> List<Transition<State>>) -> Row
-    fails BadEdge {
-  require number < @listings.size
+pub fn Graph.row(
+  edit self,
+  number: Size,
+  cause: Cause,
+  transitions: fn(State, Cause) -> List<Transition<State>>,
+) -> Row fails BadEdge {
+  require number < @states.size
 
   // Only this state is requested, and only if it hasn't been before. It's on record afterward.
   claim request.calls.size <= 1
-  claim before request<State>(state, _) {
-    state == (old self).state(number) and is_first_request(state, old self)
+  claim before request<State>(state, asked, _) {
+    state == (old self).state(number)
+      and asked == cause
+      and is_first_request(state, cause, old self)
   }
 
-  claim @was_requested(@state(number))
+  claim @was_requested(@state(number), cause)
   claim @records_requests_since(old self)
   claim @remembers(old self), @keeps_numbers_of(old self)
 
-  if @listings.value_at(number) is :not_requested {
-    listing = @listing_of(number, request(@state(number), transitions))
-    @listings.value_at(number) = listing
-  }
+  if @listings.get((number, cause)) is some(listing) { return listing.row() }
 
-  match @listings.value_at(number) {
+  listing = @listing_of(number, cause, request(@state(number), cause, transitions))
+  @listings[(number, cause)] = listing
+  listing.row()
+}
+
+fn Listing.row(self) -> Row fails BadEdge {
+  match self {
     :listed(row) => row
     :refused(problem) => fail problem
-    :not_requested => panic("the state's transitions were just requested")
   }
 }
 
-pub spec fn Graph.was_requested(self, state: State) -> Bool {
-  @listings.get(state) is some(listing) and listing is not :not_requested
+pub spec fn Graph.was_requested(self, state: State, cause: Cause) -> Bool {
+  @states.position(state) is some(number) and @listings.has((number, cause))
 }
 
 spec fn Graph.keeps_numbers_of(self, earlier: Graph<State>) -> Bool {
-  @listings.size >= earlier.listings.size
-    and every number in 0..earlier.listings.size { @state(number) == earlier.state(number) }
+  @states.size >= earlier.states.size
+    and every number in 0..earlier.states.size { @state(number) == earlier.state(number) }
 }
 
 pub spec fn Graph.remembers(self, earlier: Graph<State>) -> Bool {
-  every state: State {
-    if earlier.was_requested(state) { @was_requested(state) }
+  every state: State, cause: Cause {
+    if earlier.was_requested(state, cause) { @was_requested(state, cause) }
   }
 }
 
-// The state wasn't requested before the call that a claim is about, or so far during it. `earlier`
-// is the graph as that call found it.
+// The state wasn't requested for this cause before the call that a claim is about, or so far during
+// it. `earlier` is the graph as that call found it.
 pub spec fn is_first_request<State: Key + Copy + Owned>(
   state: State,
+  cause: Cause,
   earlier: Graph<State>,
 ) -> Bool {
-  not earlier.was_requested(state) and not request<State>(state, _) called
+  not earlier.was_requested(state, cause) and not request<State>(state, cause, _) called
 }
 
 // No earlier request has been forgotten, and each one that this call has made is on record too.
 pub spec fn Graph.records_requests_since(self, earlier: Graph<State>) -> Bool {
-  every state: State {
-    @was_requested(state) == (earlier.was_requested(state) or request<State>(state, _) called)
+  every state: State, cause: Cause {
+    @was_requested(state, cause)
+      == (earlier.was_requested(state, cause) or request<State>(state, cause, _) called)
   }
 }
 
 // The user's function is only called from here, so that claims can count its calls.
 fn request<State: Owned>(
   state: State,
-  transitions: fn(State) -> List<Transition<State>>,
+  cause: Cause,
+  transitions: fn(State, Cause) -> List<Transition<State>>,
 ) -> List<Transition<State>> {
-  transitions(state)
+  transitions(state, cause)
 }
 
-fn Graph.listing_of(edit self, from: Size, transitions: [Transition<State>]) -> Listing {
-  require from < @listings.size
+fn Graph.listing_of(
+  edit self,
+  from: Size,
+  cause: Cause,
+  transitions: [Transition<State>],
+) -> Listing {
+  require from < @states.size
 
-  claim result is not :not_requested
   claim @keeps_numbers_of(old self)
-  claim every state: State { @was_requested(state) == (old self).was_requested(state) }
+  claim identical(@listings, old @listings)
   claim if result is :listed(_) {
     every transition in transitions { transition.rate >= 0.0 and transition.rate.is_finite() }
   }
@@ -130,7 +153,7 @@ fn Graph.listing_of(edit self, from: Size, transitions: [Transition<State>]) -> 
     is_idle = rate == 0.0 or to == @state(from)
     if not is_idle { rough_total += rate }
     if rate < 0.0 or not rate.is_finite() or not rough_total.is_finite() {
-      return :refused(BadEdge { from, to: @number_of(to), rate })
+      return :refused(BadEdge { from, to: @number_of(to), cause, rate })
     }
 
     if not is_idle { edges.push(Edge { to: @number_of(to), rate }) }
@@ -140,7 +163,7 @@ fn Graph.listing_of(edit self, from: Size, transitions: [Transition<State>]) -> 
   exit_rate = sum_by_halves(edges, edge => edge.rate)
   if not exit_rate.is_finite() {
     last = edges.last() else panic("a total that overflows has a rate in it")
-    return :refused(BadEdge { from, to: last.to, rate: last.rate })
+    return :refused(BadEdge { from, to: last.to, cause, rate: last.rate })
   }
 
   :listed(Row { edges, exit_rate })
@@ -155,12 +178,12 @@ spec fn ways_out<State: Key + Copy + Owned>(
 
 spec fn Graph.are_edges_for(self, edges: [Edge], ways: [Transition<State>]) -> Bool {
   edges.size == ways.size and every at, edge in edges {
-    edge.rate == ways[at].rate
-      and edge.to < @listings.size
-      and @listings.key_at(edge.to) == ways[at].to
+    edge.rate == ways[at].rate and edge.to < @states.size and @states.key_at(edge.to) == ways[at].to
   }
 }
 
 fn Graph.number_of(edit self, state: State) -> Size {
-  @listings.position_or_insert(state, :not_requested)
+  if @states.position(state) is some(number) { return number }
+  @states.add(state)
+  @states.size - 1
 }

@@ -4,48 +4,51 @@ fn ways(pairs: [(Text, F64)]) -> List<Transition<Text>> {
 
 test "states are numbered as they're first named" {
   var graph = Graph<Text>.new("up")
-  row = graph.row(start, _ => ways([("slow", 1.0), ("down", 2.0), ("slow", 4.0)]))
+  row = graph.row(start, :kind(0), (_, _) => ways([("slow", 1.0), ("down", 2.0), ("slow", 4.0)]))
   expect row.edges.map(edge => (edge.to, edge.rate)) == [(1, 1.0), (2, 2.0), (1, 4.0)]
   expect row.exit_rate == 7.0
   expect graph.state(2) == "down"
-  expect graph.row(2, _ => ways([("up", 3.0)])).edges == [Edge { to: start, rate: 3.0 }]
+  expect graph.row(2, :kind(0), (_, _) => ways([("up", 3.0)])).edges
+    == [Edge { to: start, rate: 3.0 }]
 }
 
 test "loops and rates of zero are left out" {
   var graph = Graph<Text>.new("up")
-  expect graph.row(start, _ => ways([("up", 1e300), ("down", 0.0), ("slow", -0.0)])) == Row {}
-  expect graph.listings.size == 1
+  expect graph.row(start, :kind(0), (_, _) => ways([("up", 1e300), ("down", 0.0), ("slow", -0.0)]))
+    == Row {}
+  expect graph.states.size == 1
 }
 
 test "a loop's rate doesn't count toward the total" {
   var graph = Graph<Text>.new("up")
-  expect graph.row(start, _ => ways([("up", 1e308), ("down", 1e308)])).exit_rate == 1e308
+  expect graph.row(start, :kind(0), (_, _) => ways([("up", 1e308), ("down", 1e308)])).exit_rate
+    == 1e308
 }
 
 test "a bad rate is refused, even on a loop" {
   var graph = Graph<Text>.new("up")
   listed = ways([("slow", 1.0), (each("up", "down"), each(-1e-300, F64.infinity(), F64.nan()))])
-  expect graph.row(start, _ => listed) fails BadEdge { from: 0, .. }
+  expect graph.row(start, :kind(0), (_, _) => listed) fails BadEdge { from: 0, .. }
 }
 
 test "rates whose total overflows are refused" {
   var graph = Graph<Text>.new("up")
   listed = ways([("slow", 1e308), ("down", 1e308)])
-  expect graph.row(start, _ => listed) fails BadEdge { from: 0, to: 2, .. }
+  expect graph.row(start, :kind(0), (_, _) => listed) fails BadEdge { from: 0, to: 2, .. }
 }
 
 test "a total is refused even if no one rate is great enough to take it over" {
   var graph = Graph<Text>.new("up")
   listed =
     ways([("slow", F64.max_value())]) + List.filled(40, Transition { to: "down", rate: 9e291 })
-  expect graph.row(start, _ => listed) fails BadEdge { from: 0, to: 2, .. }
+  expect graph.row(start, :kind(0), (_, _) => listed) fails BadEdge { from: 0, to: 2, .. }
 }
 
 test "a state is requested once, whether or not its rates are refused" {
   var graph = Graph<Text>.new("up"), requests = 0, refusals = 0
   rate = each(1.0, -1.0)
   for _ in 0..3 {
-    _ = graph.row(start, _ => {
+    _ = graph.row(start, :kind(0), (_, _) => {
       requests += 1
       ways([("down", rate)])
     }) catch _ {
@@ -55,4 +58,18 @@ test "a state is requested once, whether or not its rates are refused" {
 
   expect requests == 1
   expect refusals == if rate < 0.0 { 3 } else { 0 }
+}
+
+test "each kind has its own row, and all share the states' numbers" {
+  var graph = Graph<Text>.new("up"), asked = List<Cause>()
+  for kind in [0, 1, 0, 1] {
+    row = graph.row(start, :kind(kind), (_, cause) => {
+      asked.push(cause)
+      ways([("down", F64(kind + 1))])
+    })
+
+    expect row.edges == [Edge { to: 1, rate: F64(kind + 1) }]
+  }
+
+  expect asked == [:kind(0), :kind(1)]
 }

@@ -5,7 +5,7 @@
 // every answer comes from a measuring sweep, which explores nothing new.
 
 import ./amounts { Amount, Tally, is_amount, sum_by_halves }
-import ./graph { Graph, Row, Transition }
+import ./graph { Cause, Graph, Row, Transition }
 import ./region { Leak, Region }
 import ./steps { Budget, TooManySteps }
 import ./stretch { Verdict }
@@ -36,7 +36,7 @@ type Search { negligible: Amount, rare: Amount, region: Region, targets: Set<Siz
 // The model stops at any target. Those need no transitions, so they don't count as explored.
 pub fn run<State: Key + Copy + Owned>(
   edit states: Graph<State>,
-  transitions: fn(State) -> List<Transition<State>>,
+  transitions: fn(State, Cause) -> List<Transition<State>>,
   is_target: fn(State) -> Bool,
   times: [Amount],
   tolerance: Amount,
@@ -47,7 +47,10 @@ pub fn run<State: Key + Copy + Owned>(
 
   claim if succeeds { result.explored_count <= max_states }
   claim if succeeds { result.readings.size == times.size }
-  claim before graph.request<State>(state, _) { graph.is_first_request(state, old states) }
+  claim before graph.request<State>(state, cause, _) {
+    graph.is_first_request(state, cause, old states)
+  }
+
   claim states.records_requests_since(old states)
   claim states.remembers(old states)
   claim (old budget).covers_the_call(), budget.has_paid_since(old budget)
@@ -90,13 +93,16 @@ fn Search.scout<State: Key + Copy + Owned>(
   edit self,
   edit states: Graph<State>,
   edit budget: Budget,
-  transitions: fn(State) -> List<Transition<State>>,
+  transitions: fn(State, Cause) -> List<Transition<State>>,
   is_target: fn(State) -> Bool,
   horizon: Amount,
   tolerance: Amount,
 ) {
   claim @region.max_states == old @region.max_states
-  claim before graph.request<State>(state, _) { graph.is_first_request(state, old states) }
+  claim before graph.request<State>(state, cause, _) {
+    graph.is_first_request(state, cause, old states)
+  }
+
   claim states.records_requests_since(old states)
   claim states.remembers(old states)
   claim (old budget).covers_the_call(), budget.has_paid_since(old budget)
@@ -120,7 +126,7 @@ fn Search.sweep<State: Key + Copy + Owned>(
   edit self,
   edit states: Graph<State>,
   edit budget: Budget,
-  transitions: fn(State) -> List<Transition<State>>,
+  transitions: fn(State, Cause) -> List<Transition<State>>,
   is_target: fn(State) -> Bool,
   times: [Amount],
   purpose: Purpose,
@@ -128,7 +134,10 @@ fn Search.sweep<State: Key + Copy + Owned>(
   claim @region.max_states == old @region.max_states
   claim if purpose is :measuring { identical(@region, old @region) }
   claim if succeeds { result.readings.size == times.size }
-  claim before graph.request<State>(state, _) { graph.is_first_request(state, old states) }
+  claim before graph.request<State>(state, cause, _) {
+    graph.is_first_request(state, cause, old states)
+  }
+
   claim states.records_requests_since(old states)
   claim states.remembers(old states)
   claim (old budget).covers_the_call(), budget.has_paid_since(old budget)
@@ -157,7 +166,7 @@ fn Search.sweep<State: Key + Copy + Owned>(
 fn Search.judge<State: Key + Copy + Owned>(
   edit self,
   edit states: Graph<State>,
-  transitions: fn(State) -> List<Transition<State>>,
+  transitions: fn(State, Cause) -> List<Transition<State>>,
   is_target: fn(State) -> Bool,
   purpose: Purpose,
   state: Size,
@@ -176,7 +185,7 @@ fn Search.judge<State: Key + Copy + Owned>(
   }
 
   if purpose is :scouting { @region.offer(state, chance) }
-  if @region.explored.has(state) { return :open(states.row(state, transitions)) }
+  if @region.explored.has(state) { return :open(states.row(state, :kind(0), transitions)) }
   may_grow = purpose is :scouting and not @region.is_full()
   :closed_until(if may_grow { @region.bar() } else { F64.infinity() })
 }

@@ -13,7 +13,15 @@ fn run_freely(
   max_states: Int,
 ) -> Findings {
   var budget = Budget.new(none)
-  run(edit states, transitions, is_target, times, tolerance, max_states, edit budget)
+  run(
+    edit states,
+    (state, _) => transitions(state),
+    is_target,
+    times,
+    tolerance,
+    max_states,
+    edit budget,
+  )
 }
 
 fn remainder(findings: Findings) -> F64 { findings.readings[0].remainder.chance }
@@ -126,7 +134,7 @@ test "targets and the states behind them are never requested, and take no room" 
 }
 
 // The rates add up to 20, so each is its leak as a multiple of 0.05.
-fn leaks_near_the_bar(state: Int) -> List<Transition<Int>> {
+fn leaks_near_the_bar(state: Int, _cause: Cause) -> List<Transition<Int>> {
   if state > 0 { return [] }
   [(1, 0.99), (2, 1.01), (3, 18.0)].map(((to, rate)) => Transition { to, rate })
 }
@@ -161,7 +169,7 @@ test "no state is requested twice, wherever the questions run out of steps" {
     var budget = Budget.new(max_steps)
     findings = run(
       edit states,
-      length => {
+      (length, _) => {
         requests.increment(length)
         queue(length)
       },
