@@ -15,6 +15,7 @@ import ./engine/graph { BadEdge, Graph }
 import ./engine/search { Reading }
 import ./engine/steps { Budget }
 import ./engine/sweep
+import ./engine/timetable { Timetable }
 
 // An F64 that's finite and isn't negative, and so isn't a NaN either.
 pub type Amount = F64 where 0.0 <= it <= F64.max_value()
@@ -179,6 +180,7 @@ fn Model.snapshots(
     edit @states,
     (state, _) => @transitions(state),
     is_target,
+    Timetable.steady(),
     checked.times,
     checked.tolerance,
     checked.max_states,
@@ -193,8 +195,8 @@ fn Model.snapshots(
     time = capped(checked.times[at], F64.max_value())
     Snapshot {
       time,
-      visits: tallies.map(((number, tally)) => Visit<State> {
-        state: @states.state(number),
+      visits: tallies.map(((place, tally)) => Visit<State> {
+        state: @states.state(place.state),
         chance: capped(tally.chance, 1.0),
         time: capped(tally.time, time),
       }),

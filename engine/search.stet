@@ -9,7 +9,8 @@ import ./graph { Cause, Graph, Row, Transition }
 import ./region { Leak, Region }
 import ./steps { Budget, TooManySteps }
 import ./stretch { Verdict }
-import ./sweep { Sweep }
+import ./sweep { Place, Sweep }
+import ./timetable { Timetable }
 
 // A mass is negligible below this fraction of the tolerance. Dropping enough of those to matter
 // would take years.
@@ -20,7 +21,7 @@ const negligible_fraction = 1e-18
 const greatest_rare = 1e-12
 
 // The tallies of the explored states and the targets at one time, and the tally of all the rest.
-pub data Reading { tallies: List<(Size, Tally)> = [], remainder: Tally = Tally {} }
+pub data Reading { tallies: List<(Place, Tally)> = [], remainder: Tally = Tally {} }
 
 // A reading for each time, in the order that the times were given.
 pub data Findings { readings: List<Reading>, explored_count: Size }
@@ -38,6 +39,7 @@ pub fn run<State: Key + Copy + Owned>(
   edit states: Graph<State>,
   transitions: fn(State, Cause) -> List<Transition<State>>,
   is_target: fn(State) -> Bool,
+  periods: Timetable,
   times: [Amount],
   tolerance: Amount,
   max_states: Int,
@@ -57,6 +59,7 @@ pub fn run<State: Key + Copy + Owned>(
   claim if fails TooManySteps(_) { budget.is_spent() }
 
   horizon = times.max() else return Findings { readings: [], explored_count: 0 }
+  periods.check_lengths(horizon)
   var search = Search.new(tolerance, max_states)
   if is_target(states.state(graph.start)) {
     search.targets.add(graph.start)
@@ -68,14 +71,14 @@ pub fn run<State: Key + Copy + Owned>(
     invariant states.records_requests_since(old states), budget.has_paid_since(old budget)
 
     Pass { readings, leaks } =
-      search.sweep(edit states, edit budget, transitions, is_target, times, :measuring)
+      search.sweep(edit states, edit budget, transitions, is_target, periods, times, :measuring)
     is_met = readings.all(reading => reading.remainder.chance <= tolerance)
     if is_met or search.region.is_full() or leaks.is_empty() {
       return Findings { readings, explored_count: search.region.explored.size }
     }
 
     search.region.grow(leaks, tolerance)
-    search.scout(edit states, edit budget, transitions, is_target, horizon, tolerance)
+    search.scout(edit states, edit budget, transitions, is_target, periods, horizon, tolerance)
   }
 }
 
@@ -95,6 +98,7 @@ fn Search.scout<State: Key + Copy + Owned>(
   edit budget: Budget,
   transitions: fn(State, Cause) -> List<Transition<State>>,
   is_target: fn(State) -> Bool,
+  periods: Timetable,
   horizon: Amount,
   tolerance: Amount,
 ) {
@@ -111,7 +115,8 @@ fn Search.scout<State: Key + Copy + Owned>(
   while not @region.is_full() {
     invariant states.records_requests_since(old states), budget.has_paid_since(old budget)
 
-    leaks = @sweep(edit states, edit budget, transitions, is_target, [horizon], :scouting).leaks
+    leaks =
+      @sweep(edit states, edit budget, transitions, is_target, periods, [horizon], :scouting).leaks
 
     // A scout's leaks tend to run low, but a margin could only be won by following a path that the
     // tolerance can afford, and that may have no end. The measurement decides.
@@ -128,6 +133,7 @@ fn Search.sweep<State: Key + Copy + Owned>(
   edit budget: Budget,
   transitions: fn(State, Cause) -> List<Transition<State>>,
   is_target: fn(State) -> Bool,
+  periods: Timetable,
   times: [Amount],
   purpose: Purpose,
 ) -> Pass {
@@ -149,10 +155,10 @@ fn Search.sweep<State: Key + Copy + Owned>(
   for (at, time) in numbered.sorted_by(((_, time)) => time) {
     invariant states.records_requests_since(old states), budget.has_paid_since(old budget)
 
-    progress.advance_to(time, edit budget, (state, chance) => {
+    progress.advance_to(periods.locate(time), periods, edit budget, (state, cause, chance) => {
       invariant states.remembers(old states)
 
-      @judge(edit states, transitions, is_target, purpose, state, chance)
+      @judge(edit states, transitions, is_target, purpose, state, cause, chance)
     })
 
     edit reading = readings.get(at) else panic("each time has a reading")
@@ -170,6 +176,7 @@ fn Search.judge<State: Key + Copy + Owned>(
   is_target: fn(State) -> Bool,
   purpose: Purpose,
   state: Size,
+  cause: Cause,
   chance: Amount,
 ) -> Verdict {
   // A state is explored only once its leak reaches the bar, and only an explored one is requested.
@@ -185,7 +192,7 @@ fn Search.judge<State: Key + Copy + Owned>(
   }
 
   if purpose is :scouting { @region.offer(state, chance) }
-  if @region.explored.has(state) { return :open(states.row(state, :kind(0), transitions)) }
+  if @region.explored.has(state) { return :open(states.row(state, cause, transitions)) }
   may_grow = purpose is :scouting and not @region.is_full()
   :closed_until(if may_grow { @region.bar() } else { F64.infinity() })
 }
@@ -198,17 +205,19 @@ fn Search.reading(self, progress: Sweep) -> Reading {
   // Nothing goes missing: what was dropped is in the remainder, and so is each state that isn't
   // listed.
   claim result.remainder.covers(progress.dropped)
-  claim every state, tally in progress.tallies {
-    @accounts_for(state) or result.remainder.covers(tally)
+  claim every place, tally in progress.tallies {
+    @accounts_for(place.state) or result.remainder.covers(tally)
   }
 
-  var tallies = List<(Size, Tally)>(), left_out: List<Tally> = [progress.dropped]
-  for state, tally in progress.tallies {
+  var tallies = List<(Place, Tally)>(), left_out: List<Tally> = [progress.dropped]
+  for place, tally in progress.tallies {
     invariant every other, part in progress.tallies {
-      _rest.has(other) or @accounts_for(other) or any listed in left_out { identical(listed, part) }
+      _rest.has(other)
+        or @accounts_for(other.state)
+        or any listed in left_out { identical(listed, part) }
     }
 
-    if @accounts_for(state) { tallies.push((state, tally)) } else { left_out.push(tally) }
+    if @accounts_for(place.state) { tallies.push((place, tally)) } else { left_out.push(tally) }
   }
 
   chance = sum_by_halves(left_out, tally => tally.chance)
@@ -217,8 +226,8 @@ fn Search.reading(self, progress: Sweep) -> Reading {
 }
 
 fn Search.leaks(self, progress: Sweep) -> List<Leak> {
-  progress.tallies.filter_map((state, tally) => {
-    is_leak = tally.chance > 0.0 and not @accounts_for(state)
-    if is_leak { Leak { state, chance: tally.chance } } else { none }
+  progress.tallies.filter_map((place, tally) => {
+    is_leak = tally.chance > 0.0 and not @accounts_for(place.state)
+    if is_leak { Leak { state: place.state, chance: tally.chance } } else { none }
   })
 }

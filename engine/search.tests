@@ -17,6 +17,7 @@ fn run_freely(
     edit states,
     (state, _) => transitions(state),
     is_target,
+    Timetable.steady(),
     times,
     tolerance,
     max_states,
@@ -145,12 +146,28 @@ test "a scout explores the leaks that reach the bar and no others, and a measure
   search.region.grow([Leak { state: 3, chance: 0.5 }], 1e-9)
   expect search.region.bar() == 0.05
 
+  steady = Timetable.steady()
   var budget = Budget.new(none)
-  _ = search.sweep(edit states, edit budget, leaks_near_the_bar, _ => false, [100.0], :measuring)
+  _ = search.sweep(
+    edit states,
+    edit budget,
+    leaks_near_the_bar,
+    _ => false,
+    steady,
+    [100.0],
+    :measuring,
+  )
   expect search.region.explored.keys() == [0, 3]
 
-  leaks =
-    search.sweep(edit states, edit budget, leaks_near_the_bar, _ => false, [100.0], :scouting).leaks
+  leaks = search.sweep(
+    edit states,
+    edit budget,
+    leaks_near_the_bar,
+    _ => false,
+    steady,
+    [100.0],
+    :scouting,
+  ).leaks
   expect search.region.explored.keys() == [0, 3, 2]
   expect leaks.map(leak => leak.state) == [1]
 }
@@ -174,6 +191,7 @@ test "no state is requested twice, wherever the questions run out of steps" {
         queue(length)
       },
       _ => false,
+      Timetable.steady(),
       [2.0],
       1e-6,
       1000,

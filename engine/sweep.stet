@@ -1,11 +1,13 @@
 // Follows the distribution from time zero, a stretch at a time. Each stretch's clock is only as
 // fast as the states that hold probability then, so a fast state costs nothing once it has emptied.
+// No stretch goes past the end of a period.
 
 import math { ExactSum }
 import ./amounts { Amount, Tally, greatest_drift, is_amount }
-import ./graph
+import ./graph { Cause }
 import ./steps { Budget, TooManySteps }
 import ./stretch { Plan, Spread, Verdict }
+import ./timetable { Point, Timetable, Turn }
 
 // A longer stretch spends less of its work on the Poisson tail, but loses more if it's outrun.
 const ticks_per_stretch = 4096.0
@@ -14,31 +16,76 @@ const ticks_per_stretch = 4096.0
 const headroom = 1.125
 
 // By `time`, the model has a rate that's so high that a stretch at that rate would be lost in the
-// rounding of the time.
+// rounding of the time. A period that would be lost has the rate of once in its length.
 pub data TooStiff { time: F64, rate: F64 }
 
 pub TooStiff is Shown {
   fn text(self) -> Text { "the rate {@rate} is too high to follow at the time {@time}" }
 }
 
+// A state, during the periods of one kind.
+pub data Place { state: Size, kind: Size }
+
 pub type Sweep {
   negligible: Amount,
   rare: Amount,
+  // The period that's under way, with its kind, the time when it began, and the time since then.
+  turn: Turn = Turn {},
+  kind: Size = timetable.first_kind,
+  began: F64 = 0.0,
   now: Amount = 0.0,
   // The exit rate that the next stretch's clock has to keep up with.
   fastest: Amount = 0.0,
-  // A tally for each state that has been reached, whether or not it was opened.
-  pub readonly tallies: Map<Size, Tally>,
+  // A tally for each place that has been reached, whether or not its state was opened. Only those
+  // of one kind have a chance.
+  pub readonly tallies: Map<Place, Tally>,
   pub readonly dropped: Tally = Tally {},
 }
 
 // `negligible` and `rare` go into each stretch's plan.
 pub fn Sweep.new(negligible: Amount, rare: Amount = 0.0) -> Sweep {
-  Sweep { negligible, rare, tallies: Map.of_pairs([(graph.start, Tally { chance: 1.0 })]) }
+  start = Place { state: graph.start, kind: timetable.first_kind }
+  Sweep { negligible, rare, tallies: Map.of_pairs([(start, Tally { chance: 1.0 })]) }
 }
 
-// Moves on to a later time. `judge` says which states are open, as it does for a stretch.
+// Moves on to a later point. `judge` says which states are open to a cause, as it does for a
+// stretch.
 pub fn Sweep.advance_to<E>(
+  edit self,
+  stop: Point,
+  periods: Timetable,
+  edit budget: Budget,
+  judge: fn(Size, Cause, Amount) -> Verdict fails E,
+) fails E | TooStiff | TooManySteps {
+  loop {
+    invariant budget.has_paid_since(old budget)
+
+    span = periods.span(@turn)
+    is_last = not @turn.is_before(stop.turn)
+    until = if is_last { stop.elapsed } else { span.length }
+    @advance_in_period(
+      until,
+      edit budget,
+      (state, chance) => judge(state, :kind(span.kind), chance),
+    )
+    if is_last { return }
+    @begin_next_period(periods)
+  }
+}
+
+fn Sweep.begin_next_period(edit self, periods: Timetable) {
+  @turn = periods.after(@turn)
+  @kind = periods.span(@turn).kind
+  @began = periods.start_of(@turn)
+  @now = 0.0
+
+  // The last period's rates mustn't set this one's pace. A clock that's too slow for the states
+  // that hold probability is outrun before it takes a step.
+  @fastest = 0.0
+}
+
+// Moves on to a later time since the period began.
+fn Sweep.advance_in_period<E>(
   edit self,
   stop: Amount,
   edit budget: Budget,
@@ -62,16 +109,18 @@ pub fn Sweep.advance_to<E>(
 // Returns the next stretch's plan, and the time when it ends.
 fn Sweep.next_stretch(self, stop: Amount) -> (Plan, Amount) fails TooStiff {
   rate = min(@fastest * headroom, F64.max_value())
-  end = if rate == 0.0 { stop } else { min(@now + ticks_per_stretch / rate, stop) }
-  if end <= @now { fail TooStiff { time: @now, rate: @fastest } }
+  longest = if rate == 0.0 { F64.infinity() } else { ticks_per_stretch / rate }
+  end = min(@now + longest, stop)
+  time = @began + @now
+  if end <= @now or time + longest <= time { fail TooStiff { time, rate: @fastest } }
 
   prove is_amount(rate), is_amount(end - @now)
   (Plan { rate, duration: end - @now, negligible: @negligible, rare: @rare }, end)
 }
 
 fn Sweep.chances(self) -> List<(Size, Amount)> {
-  @tallies.filter_map((state, tally) => if tally.chance > 0.0 {
-    (state, tally.chance)
+  @tallies.filter_map((place, tally) => if tally.chance > 0.0 {
+    (place.state, tally.chance)
   } else {
     none
   })
@@ -82,8 +131,9 @@ fn Sweep.absorb(edit self, spread: Spread, duration: Amount) {
   claim @dropped.covers(old @dropped) and @dropped.covers(spread.dropped)
   claim not (@dropped.time < (old @dropped.chance) * duration)
 
+  for _, edit tally in @tallies { tally.chance = 0.0 }
   for (state, added) in spread.tallies {
-    edit tally = @tallies.get_or_insert(state, Tally {})
+    edit tally = @tallies.get_or_insert(Place { state, kind: @kind }, Tally {})
     tally.chance = added.chance
     tally.time += added.time
   }

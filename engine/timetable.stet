@@ -10,6 +10,9 @@ import ./sweep { TooStiff }
 // schedule's ends have each been rounded. 3 times 0.7 is less than 2.1, for one.
 const rounding = 5e-16
 
+// Kinds are numbered as they first come.
+pub const first_kind = 0
+
 // `start` is the time since the lap began. A period that's kept for good has an infinite length.
 pub data Span { start: Amount, length: Amount, kind: Size }
 
@@ -24,9 +27,9 @@ pub data Point { turn: Turn, elapsed: Amount }
 // If the schedule never starts over, its one lap has an infinite length.
 pub type Timetable { spans: List<Span>, lap_length: Amount }
 
-// One period of kind 0, which never ends.
+// One period, which never ends.
 pub fn Timetable.steady() -> Timetable {
-  Timetable.new([Span { start: 0.0, length: F64.infinity(), kind: 0 }], F64.infinity())
+  Timetable.new([Span { start: 0.0, length: F64.infinity(), kind: first_kind }], F64.infinity())
 }
 
 // The first span starts at zero, and each of the others where the one before it ends.
