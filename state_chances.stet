@@ -176,7 +176,7 @@ fn Model.snapshots(
 
   checked = check_question(times, limits)
   var budget = Budget.new(checked.max_steps)
-  findings = search.run(
+  var findings = search.run(
     edit @states,
     (state, _) => @transitions(state),
     is_target,
@@ -191,7 +191,8 @@ fn Model.snapshots(
   }
 
   List.filled_by(times.size, at => {
-    Reading { tallies, remainder } = findings.readings[at]
+    // Each reading is freed as its snapshot is made.
+    Reading { tallies, remainder } = replace(edit findings.readings[at], Reading {})
     time = capped(checked.times[at], F64.max_value())
     Snapshot {
       time,

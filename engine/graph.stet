@@ -2,6 +2,7 @@
 // requested once.
 
 import ./amounts { Amount, sum_by_halves }
+import ./timetable
 
 // A way out of a state, and how many times it would be taken for each unit of time spent there.
 pub data Transition<State: Owned> { to: State, rate: F64 }
@@ -22,12 +23,15 @@ pub data Row { edges: List<Edge> = [], exit_rate: Amount = 0.0 }
 // A refusal is remembered too, so that a later question doesn't request the state again.
 type Listing = listed(Row) | refused(BadEdge)
 
-// A state's number is its position in the set.
+// A state's number is its position in `states`. Its listing for the first kind is there too, which
+// spares a model with fixed rates a lookup in each stretch.
 pub type Graph<State: Key + Copy + Owned> {
-  states: Set<State> = Set(),
-  listings: Map<(Size, Cause), Listing> = Map(),
+  states: Map<State, Listing?> = Map(),
+  other_listings: Map<(Size, Cause), Listing> = Map(),
 }
-  claim every key, _ in @listings { key.0 < @states.size }
+  claim every key, _ in @other_listings { key.0 < @states.size }
+
+const first_cause = Cause.kind(timetable.first_kind)
 
 // The number of the state that a graph is made with.
 pub const start = 0
@@ -66,11 +70,23 @@ pub fn Graph.row(
   claim @records_requests_since(old self)
   claim @remembers(old self), @keeps_numbers_of(old self)
 
-  if @listings.get((number, cause)) is some(listing) { return listing.row() }
+  if @listing(number, cause) is some(listing) { return listing.row() }
 
   listing = @listing_of(number, cause, request(@state(number), cause, transitions))
-  @listings[(number, cause)] = listing
+  if cause == first_cause {
+    @states.value_at(number) = listing
+  } else {
+    @other_listings[(number, cause)] = listing
+  }
+
   listing.row()
+}
+
+fn Graph.listing(self, number: Size, cause: Cause) -> read Listing? {
+  require number < @states.size
+
+  if cause != first_cause { return @other_listings.get((number, cause)) }
+  if @states.value_at(number) is some(listing) { listing } else { none }
 }
 
 fn Listing.row(self) -> Row fails BadEdge {
@@ -81,7 +97,7 @@ fn Listing.row(self) -> Row fails BadEdge {
 }
 
 pub spec fn Graph.was_requested(self, state: State, cause: Cause) -> Bool {
-  @states.position(state) is some(number) and @listings.has((number, cause))
+  @states.position(state) is some(number) and @listing(number, cause) is not none
 }
 
 spec fn Graph.keeps_numbers_of(self, earlier: Graph<State>) -> Bool {
@@ -131,7 +147,10 @@ fn Graph.listing_of(
   require from < @states.size
 
   claim @keeps_numbers_of(old self)
-  claim identical(@listings, old @listings)
+  claim every state: State, other: Cause {
+    @was_requested(state, other) == (old self).was_requested(state, other)
+  }
+
   claim if result is :listed(_) {
     every transition in transitions { transition.rate >= 0.0 and transition.rate.is_finite() }
   }
@@ -182,8 +201,4 @@ spec fn Graph.are_edges_for(self, edges: [Edge], ways: [Transition<State>]) -> B
   }
 }
 
-fn Graph.number_of(edit self, state: State) -> Size {
-  if @states.position(state) is some(number) { return number }
-  @states.add(state)
-  @states.size - 1
-}
+fn Graph.number_of(edit self, state: State) -> Size { @states.position_or_insert(state, none) }
