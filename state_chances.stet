@@ -2,20 +2,22 @@
 //
 // Give a Model a starting state and a function that lists a state's transitions, and then ask it
 // questions. There may be endlessly many states. Only the likely ones are explored, and each answer
-// says how much probability that left out.
+// says how much probability that left out. If the rates change with time, use a ScheduledModel.
 
 pub module
+
+part schedules
 
 // So it's proved that no amount is ever negative, and that no index is out of range.
 must only panic explicitly
 
 import math { ExactSum }
 import ./engine/amounts { total_of }
-import ./engine/graph { BadEdge, Graph }
-import ./engine/search { Reading }
+import ./engine/graph { BadEdge, Cause, Graph }
+import ./engine/search { Findings, Reading }
 import ./engine/steps { Budget }
-import ./engine/sweep
-import ./engine/timetable { Timetable }
+import ./engine/sweep { Place }
+import ./engine/timetable { Span, Timetable }
 
 // An F64 that's finite and isn't negative, and so isn't a NaN either.
 pub type Amount = F64 where 0.0 <= it <= F64.max_value()
@@ -25,8 +27,8 @@ pub type Amount = F64 where 0.0 <= it <= F64.max_value()
 pub type Transition<State: Owned> = graph.Transition<State>
 
 // The rate is negative or isn't finite, or it takes its state's total rate beyond an F64.
-// `Model.last_refused` gives the states. They aren't here because a function that asks two models
-// couldn't pass on a failure that's generic in both their types of state.
+// The model's `last_refused` gives the states. They aren't here because a function that asks two
+// models couldn't pass on a failure that's generic in both their types of state.
 pub data BadRate { rate: F64 }
 
 pub BadRate is Shown {
@@ -35,7 +37,8 @@ pub BadRate is Shown {
   }
 }
 
-// `TooStiff { time, rate }`: steps at that rate would be lost in the rounding of that time.
+// `TooStiff { time, rate }`: steps at that rate would be lost in the rounding of that time. For a
+// period that would be lost, the rate is one over its length.
 pub type TooStiff = sweep.TooStiff
 
 // `TooManySteps { max_steps }`: the question needs more steps than that limit allows.
@@ -136,14 +139,7 @@ pub fn Model.first_arrival(
   claim steps.keeps_to(limits.max_steps)
   claim if fails TooManySteps(_) { limits.max_steps == steps.taken() }
 
-  var arrivals = List<Arrival<State>>()
-  for stopped in take @snapshots(times, is_target, limits) {
-    chance = stopped.chance(is_target)
-    wait = stopped.time_in(state => not is_target(state))
-    arrivals.push(Arrival { chance, wait, stopped })
-  }
-
-  arrivals
+  arrivals_of(@snapshots(times, is_target, limits), is_target)
 }
 
 // Returns the states that the latest `BadRate`'s transition leads from and to.
@@ -176,7 +172,7 @@ fn Model.snapshots(
 
   checked = check_question(times, limits)
   var budget = Budget.new(checked.max_steps)
-  var findings = search.run(
+  findings = search.run(
     edit @states,
     (state, _) => @transitions(state),
     is_target,
@@ -190,23 +186,48 @@ fn Model.snapshots(
     fail BadRate { rate }
   }
 
-  List.filled_by(times.size, at => {
+  snapshots_of(findings, checked, place => @states.state(place.state))
+}
+
+// `state_at` gives what a snapshot calls a place.
+fn snapshots_of<State: Owned>(
+  take findings: Findings,
+  checked: CheckedQuestion,
+  state_at: fn(Place) -> State,
+) -> List<Snapshot<State>> {
+  require findings.readings.size == checked.times.size
+
+  List.filled_by(checked.times.size, at => {
     // Each reading is freed as its snapshot is made.
     Reading { tallies, remainder } = replace(edit findings.readings[at], Reading {})
     time = capped(checked.times[at], F64.max_value())
     Snapshot {
       time,
       visits: tallies.map(((place, tally)) => Visit<State> {
-        state: @states.state(place.state),
+        state: state_at(place),
         chance: capped(tally.chance, 1.0),
         time: capped(tally.time, time),
       }),
       remainder: capped(remainder.chance, 1.0),
       remainder_time: capped(remainder.time, time),
-      meets_tolerance: remainder.chance <= limits.tolerance,
+      meets_tolerance: remainder.chance <= checked.tolerance,
       explored_count: findings.explored_count,
     }
   })
+}
+
+fn arrivals_of<State: Owned>(
+  take snapshots: List<Snapshot<State>>,
+  is_target: fn(State) -> Bool,
+) -> List<Arrival<State>> {
+  var arrivals = List<Arrival<State>>()
+  for stopped in take snapshots {
+    chance = stopped.chance(is_target)
+    wait = stopped.time_in(state => not is_target(state))
+    arrivals.push(Arrival { chance, wait, stopped })
+  }
+
+  arrivals
 }
 
 spec fn answers<State: Owned>(snapshot: Snapshot<State>, time: F64, limits: Limits) -> Bool {

@@ -1,0 +1,146 @@
+// Models whose rates follow a schedule.
+
+part of state_chances
+
+// A period lasts from the end of the one before it, or from zero, until `end`.
+pub data Period<Kind: Owned> { end: F64, kind: Kind }
+
+// What follows the last period: the schedule starts over without end, or that period's kind is kept
+// for good.
+pub type Afterward = start_over | keep_last_kind
+
+// `not_after` has an end, and the time when its period would begin.
+pub type BadSchedule = no_periods | not_finite(F64) | not_after(F64, F64)
+
+pub BadSchedule is Shown {
+  fn text(self) -> Text {
+    match self {
+      :no_periods => "a schedule needs at least one period"
+      :not_finite(end) => "a period's end has to be finite, but one is {end}"
+      :not_after(end, start) =>
+        "a period that begins at {start} has to end after that, but ends at {end}"
+    }
+  }
+}
+
+// A kind's number in the timetable is its position in the set.
+pub type Schedule<Kind: Key + Copy + Owned> { kinds: Set<Kind>, periods: Timetable }
+
+pub fn Schedule.new(periods: [Period<Kind>], afterward: Afterward) -> Schedule<Kind>
+    fails BadSchedule {
+  var kinds = Set<Kind>(), spans = List<Span>(), start: Amount = 0.0
+  for Period { end, kind } in periods {
+    if not end.is_finite() { fail :not_finite(end) }
+    if end <= start { fail :not_after(end, start) }
+    spans.push(Span { start, length: end - start, kind: number_in(edit kinds, kind) })
+    start = end
+  }
+
+  last = spans.last() else fail :no_periods
+  timetable = match afterward {
+    :start_over => Timetable.new(spans, start)
+    :keep_last_kind => {
+      kept = Span { start, length: F64.infinity(), kind: last.kind }
+      Timetable.new(spans + [kept], F64.infinity())
+    }
+  }
+
+  Schedule { kinds, periods: timetable }
+}
+
+fn number_in<Name: Key + Copy + Owned>(edit names: Set<Name>, name: Name) -> Size {
+  names.add(name)
+  names.position(name) else panic("the name was just added")
+}
+
+fn name_in<Name: Key + Copy + Owned>(names: Set<Name>, number: Size) -> Name {
+  if number >= names.size { panic("the number came from this schedule") }
+  names.key_at(number)
+}
+
+// A Model whose rates depend on the kind of period. Its answers are about pairs of a state and a
+// kind, so a condition or a reward can depend on both.
+pub type ScheduledModel<State: Key + Copy + Owned, Kind: Key + Copy + Owned> {
+  states: Graph<State>,
+  schedule: Schedule<Kind>,
+  transitions: fn(State, Kind) -> List<Transition<State>>,
+  refused: BadEdge? = none,
+}
+  claim every method { @states.remembers(old @states) }
+
+// `transitions` is a named function, as for a Model.
+pub fn ScheduledModel.new(
+  start: State,
+  take schedule: Schedule<Kind>,
+  take transitions: fn(State, Kind) -> List<Transition<State>>,
+) -> ScheduledModel<State, Kind> {
+  ScheduledModel { states: Graph.new(start), schedule, transitions }
+}
+
+// Returns a snapshot for each of the times, which may be in any order. A period's end counts as
+// part of it.
+pub fn ScheduledModel.at(
+  edit self,
+  times: [F64],
+  limits: Limits = Limits {},
+) -> List<Snapshot<(State, Kind)>> fails BadQuestion | BadRate | TooStiff | TooManySteps {
+  @snapshots(times, _ => false, limits)
+}
+
+// For each of the times, returns the chance that a target state has been reached by then, even if
+// it has been left since.
+pub fn ScheduledModel.first_arrival(
+  edit self,
+  times: [F64],
+  is_target: fn(State) -> Bool,
+  limits: Limits = Limits {},
+) -> List<Arrival<(State, Kind)>> fails BadQuestion | BadRate | TooStiff | TooManySteps {
+  arrivals_of(@snapshots(times, is_target, limits), ((state, _)) => is_target(state))
+}
+
+// A move that was refused, and what it was listed for.
+pub data Refusal<State: Owned, Kind: Owned> { from: State, to: State, listed_for: ListedFor<Kind> }
+
+pub type ListedFor<Kind: Owned> = kind(Kind)
+
+// Returns the move that the latest `BadRate` was about.
+pub fn ScheduledModel.last_refused(self) -> Refusal<State, Kind>? {
+  BadEdge { from, to, cause, .. } = try @refused
+  Refusal { from: @states.state(from), to: @states.state(to), listed_for: @schedule.name_of(cause) }
+}
+
+fn Schedule.name_of(self, cause: Cause) -> ListedFor<Kind> {
+  match cause {
+    :kind(number) => :kind(name_in(@kinds, number))
+  }
+}
+
+// Returns snapshots of the model as it would be if it never left a target.
+fn ScheduledModel.snapshots(
+  edit self,
+  times: [F64],
+  is_target: fn(State) -> Bool,
+  limits: Limits,
+) -> List<Snapshot<(State, Kind)>> fails BadQuestion | BadRate | TooStiff | TooManySteps {
+  checked = check_question(times, limits)
+  var budget = Budget.new(checked.max_steps)
+  findings = search.run(
+    edit @states,
+    (state, cause) => match @schedule.name_of(cause) {
+      :kind(kind) => @transitions(state, kind)
+    },
+    is_target,
+    @schedule.periods,
+    checked.times,
+    checked.tolerance,
+    checked.max_states,
+    edit budget,
+  ) catch BadEdge(edge) {
+    @refused = edge
+    fail BadRate { rate: edge.rate }
+  }
+
+  snapshots_of(findings, checked, place => {
+    (@states.state(place.state), name_in(@schedule.kinds, place.kind))
+  })
+}
