@@ -112,6 +112,7 @@ pub fn ScheduledModel.last_refused(self) -> Refusal<State, Kind>? {
 fn Schedule.name_of(self, cause: Cause) -> ListedFor<Kind> {
   match cause {
     :kind(number) => :kind(name_in(@kinds, number))
+    :event(_) => panic("a schedule has no events")
   }
 }
 

@@ -1,17 +1,22 @@
 // Numbers the user's states, and remembers each one's transitions for each cause, so that they're
 // requested once.
 
+import math { ExactSum }
 import ./amounts { Amount, sum_by_halves }
 import ./timetable
 
 // A way out of a state, and how many times it would be taken for each unit of time spent there.
 pub data Transition<State: Owned> { to: State, rate: F64 }
 
-// What moves the states: the rates of a kind of period, by its number.
-pub type Cause = kind(Size)
+// What moves the states: a kind of period or an event, by its number. An event is like one tick of
+// a clock whose rate is one, so its transitions have their chances for rates.
+pub type Cause = kind(Size) | event(Size)
+
+// A state's chances in an event may add up to this, which allows for their rounding.
+const greatest_total = 1.0 + 1e-12
 
 // A transition, by its states' numbers, whose rate is negative, isn't finite or makes the total
-// overflow.
+// too great.
 pub data BadEdge { from: Size, to: Size, cause: Cause, rate: F64 }
 
 // A transition to another state, by that state's number.
@@ -72,7 +77,12 @@ pub fn Graph.row(
 
   if @listing(number, cause) is some(listing) { return listing.row() }
 
-  listing = @listing_of(number, cause, request(@state(number), cause, transitions))
+  listed = request(@state(number), cause, transitions)
+  listing = match cause {
+    :kind(_) => @listing_of(number, cause, listed)
+    :event(_) => @event_listing_of(number, cause, listed)
+  }
+
   if cause == first_cause {
     @states.value_at(number) = listing
   } else {
@@ -186,6 +196,32 @@ fn Graph.listing_of(
   }
 
   :listed(Row { edges, exit_rate })
+}
+
+// A move to the same state is kept, since its chance may be too small to show in what's left.
+fn Graph.event_listing_of(
+  edit self,
+  from: Size,
+  cause: Cause,
+  moves: [Transition<State>],
+) -> Listing {
+  // The rounding of a plain sum of many chances could refuse a good list.
+  var edges = List<Edge>(), sum = ExactSum.new()
+  for Transition { to, rate: chance } in moves {
+    sum.add(chance)
+    if chance < 0.0 or not chance.is_finite() or sum.value() > greatest_total {
+      return :refused(BadEdge { from, to: @number_of(to), cause, rate: chance })
+    }
+
+    if chance > 0.0 { edges.push(Edge { to: @number_of(to), rate: chance }) }
+  }
+
+  total = Amount.of(sum.value()) else panic("a sum of chances isn't negative")
+  if total > 1.0 {
+    for edit edge in edges { edge.rate /= total }
+  }
+
+  :listed(Row { edges, exit_rate: min(total, 1.0) })
 }
 
 spec fn ways_out<State: Key + Copy + Owned>(

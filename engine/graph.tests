@@ -73,3 +73,31 @@ test "each kind has its own row, and all share the states' numbers" {
 
   expect asked == [:kind(0), :kind(1)]
 }
+
+fn event_row(pairs: [(Text, F64)]) -> Row {
+  var graph = Graph<Text>.new("up")
+  graph.row(start, :event(0), (_, _) => ways(pairs))
+}
+
+test "an event's chance of staying counts toward its total, and one of zero is left out" {
+  expect event_row([("up", 0.25), ("slow", 0.0), ("down", 0.5)])
+    == Row { edges: [Edge { to: 0, rate: 0.25 }, Edge { to: 1, rate: 0.5 }], exit_rate: 0.75 }
+  expect event_row([("up", 0.7), ("down", 0.4), ("slow", 0.1)]) fails BadEdge { to: 1, .. }
+}
+
+test "a bad chance is refused" {
+  bad = each(-1e-300, 1.5, F64.max_value(), F64.infinity(), F64.nan())
+  expect event_row([("slow", 0.5), (each("up", "down"), bad)]) fails BadEdge { from: 0, .. }
+}
+
+test "chances that add up to just over one count as one, and no more is allowed" {
+  row = event_row([("slow", 0.5), ("down", 0.5 + 0.99e-12)])
+  expect row.exit_rate == 1.0 and row.edges.sum(edge => edge.rate).is_near(1.0, 3e-16)
+  expect event_row([("up", 1.0 + 1e-12)]).edges == [Edge { to: 0, rate: 1.0 }]
+  expect event_row([("slow", 0.5), ("down", 0.5 + 1.01e-12)]) fails BadEdge { to: 2, .. }
+}
+
+test "a great many chances that add up to one are accepted" {
+  count = each(100_000, 300_000, 1_000_000)
+  expect event_row(List.filled(count, ("down", 1.0 / F64(count)))).exit_rate.is_near(1.0, 3e-16)
+}

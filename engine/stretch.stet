@@ -94,6 +94,39 @@ pub fn advance<E>(
   :finished(stretch.spread(total_of(chances.map(((_, chance)) => chance)), weights.left_out))
 }
 
+// Moves the chances by an instant event, which is exactly one tick. The rows that `judge` gives
+// have chances for their rates.
+pub fn jump<E>(
+  chances: [(Size, Amount)],
+  negligible: Amount,
+  edit budget: Budget,
+  judge: fn(Size, Amount) -> Verdict fails E,
+) -> Spread fails E | TooManySteps {
+  var stretch = Stretch.new(chances, Plan { rate: 1.0, duration: 0.0, negligible })
+  if stretch.open_reached(1.0, judge) is not none {
+    panic("a state's chances add up to at most one")
+  }
+
+  budget.spend()
+  stretch.tick(Weight { at_end: 0.0, reached: 1.0, time_share: 0.0 })
+  Spread {
+    tallies: stretch.masses(),
+    dropped: Tally { chance: stretch.dropped_mass },
+    fastest: 0.0,
+  }
+}
+
+// Returns the present distribution, as tallies with no time.
+fn Stretch.masses(self) -> List<(Size, Tally)> {
+  var tallies = List<(Size, Tally)>()
+  for at, kept in @kept {
+    mass = kept + @inflows[at]
+    if mass > 0.0 { tallies.push((@states.key_at(at), Tally { chance: mass })) }
+  }
+
+  tallies
+}
+
 fn Plan.weights(self) -> Weights {
   prove is_amount(@rate * @duration)
   poisson.weights(@rate * @duration, max(@negligible, @rare))

@@ -118,3 +118,29 @@ test "rare counts of ticks take no steps, and their chance is accounted for" {
     1e-14,
   )
 }
+
+fn jump_from(chances: [(Size, Amount)], judge: fn(Size) -> Verdict) -> Spread {
+  var budget = Budget.new(1)
+  jump(chances, 1e-30, edit budget, (state, _) => judge(state))
+}
+
+test "an event moves each open state once, and only asks about those that hold probability" {
+  var asked = List<Size>()
+  spread = jump_from([(0, 0.5), (1, 0.25), (5, 0.25), (7, 1e-40)], state => {
+    asked.push(state)
+    if state == 5 {
+      :closed_until(1.0)
+    } else {
+      only_to(state + 1, if state == 0 { 1.0 } else { 0.5 })
+    }
+  })
+
+  expect spread.tallies.map(((state, tally)) => (state, tally.chance))
+    == [(1, 0.625), (5, 0.25), (2, 0.125)]
+  expect spread.dropped == Tally { chance: 1e-40 } and asked.sorted() == [0, 1, 5]
+}
+
+test "an event that gathers many small chances loses none of them" {
+  chances = List.filled_by(100_001, at => (Size(at), Amount(if at == 0 { 0.5 } else { 1e-17 })))
+  expect jump_from(chances, _ => only_to(0, 1.0)).tallies[0].1.chance.is_near(0.5 + 1e-12, 1e-15)
+}

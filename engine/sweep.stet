@@ -48,8 +48,8 @@ pub fn Sweep.new(negligible: Amount, rare: Amount = 0.0) -> Sweep {
   Sweep { negligible, rare, tallies: Map.of_pairs([(start, Tally { chance: 1.0 })]) }
 }
 
-// Moves on to a later point. `judge` says which states are open to a cause, as it does for a
-// stretch.
+// Moves on to a later point. A period's event only happens on the way into the next period. `judge`
+// says which states are open to a cause, as it does for a stretch.
 pub fn Sweep.advance_to<E>(
   edit self,
   stop: Point,
@@ -70,6 +70,13 @@ pub fn Sweep.advance_to<E>(
     )
     if is_last { return }
     @begin_next_period(periods)
+    if span.event is some(event) {
+      spread = stretch.jump(@chances(), @negligible, edit budget, (state, chance) => {
+        judge(state, :event(event), chance)
+      })
+
+      @absorb(spread, 0.0)
+    }
   }
 }
 

@@ -127,3 +127,17 @@ test "a rate is too stiff for the time since zero, even as its period begins" {
   var sweep = Sweep.new(1e-30)
   expect sweep.drain(2e6, alternating(1e6, 1e6), [0.0, 1e300], 100) fails TooStiff { .. }
 }
+
+test "an event happens once, as its period is left" {
+  periods = Timetable.new([Span { start: 0.0, length: 2.0, kind: 0, event: 0 }], 2.0)
+  var sweep = Sweep.new(1e-30), budget = Budget.new(none)
+  for (stop, count) in [(2.0, 0), (2.0, 0), (2.5, 1), (4.0, 1), (9.0, 4)] {
+    sweep.advance_to(periods.locate(stop), periods, edit budget, (state, cause, _) => {
+      line(List.filled(if cause is :event(_) { 9 } else { 0 }, 1.0), state)
+    })
+
+    expect sweep.tally(count).chance == 1.0
+  }
+
+  expect sweep.tallies.map((_, tally) => tally.time) == [2.0, 2.0, 2.0, 2.0, 1.0]
+}

@@ -1,4 +1,4 @@
-// Lays a schedule's periods out in time, with their kinds by number.
+// Lays a schedule's periods out in time, with their kinds and events by number.
 //
 // A time is turned into a period and the time since that began. So a period lasts just as long in
 // every lap, however the times of its ends would round.
@@ -14,7 +14,7 @@ const rounding = 5e-16
 pub const first_kind = 0
 
 // `start` is the time since the lap began. A period that's kept for good has an infinite length.
-pub data Span { start: Amount, length: Amount, kind: Size }
+pub data Span { start: Amount, length: Amount, kind: Size, event: Size? = none }
 
 // One period of one lap. The lap is a whole number, but a far time's can be beyond an Int.
 pub data Turn { lap: F64 = 0.0, period: Size = 0 }
