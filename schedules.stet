@@ -2,8 +2,12 @@
 
 part of state_chances
 
-// A period lasts from the end of the one before it, or from zero, until `end`.
-pub data Period<Kind: Owned> { end: F64, kind: Kind }
+// A period lasts from the end of the one before it, or from zero, until `end`. Its event, if it has
+// one, happens then.
+pub data Period<Kind: Owned, Event: Owned = NoEvent> { end: F64, kind: Kind, event: Event? = none }
+
+// The type of event for a schedule that has none.
+pub data NoEvent {}
 
 // What follows the last period: the schedule starts over without end, or that period's kind is kept
 // for good.
@@ -23,16 +27,26 @@ pub BadSchedule is Shown {
   }
 }
 
-// A kind's number in the timetable is its position in the set.
-pub type Schedule<Kind: Key + Copy + Owned> { kinds: Set<Kind>, periods: Timetable }
+// The timetable numbers the kinds and the events by their positions in these sets.
+pub type Schedule<Kind: Key + Copy + Owned, Event: Key + Copy + Owned = NoEvent> {
+  kinds: Set<Kind>,
+  events: Set<Event>,
+  periods: Timetable,
+}
 
-pub fn Schedule.new(periods: [Period<Kind>], afterward: Afterward) -> Schedule<Kind>
+pub fn Schedule.new(periods: [Period<Kind, Event>], afterward: Afterward) -> Schedule<Kind, Event>
     fails BadSchedule {
-  var kinds = Set<Kind>(), spans = List<Span>(), start: Amount = 0.0
-  for Period { end, kind } in periods {
+  var kinds = Set<Kind>(), events = Set<Event>(), spans = List<Span>(), start: Amount = 0.0
+  for Period { end, kind, event } in periods {
     if not end.is_finite() { fail :not_finite(end) }
     if end <= start { fail :not_after(end, start) }
-    spans.push(Span { start, length: end - start, kind: number_in(edit kinds, kind) })
+    spans.push(Span {
+      start,
+      length: end - start,
+      kind: number_in(edit kinds, kind),
+      event: event.map(name => number_in(edit events, name)),
+    })
+
     start = end
   }
 
@@ -45,7 +59,7 @@ pub fn Schedule.new(periods: [Period<Kind>], afterward: Afterward) -> Schedule<K
     }
   }
 
-  Schedule { kinds, periods: timetable }
+  Schedule { kinds, events, periods: timetable }
 }
 
 fn number_in<Name: Key + Copy + Owned>(edit names: Set<Name>, name: Name) -> Size {
@@ -58,32 +72,63 @@ fn name_in<Name: Key + Copy + Owned>(names: Set<Name>, number: Size) -> Name {
   names.key_at(number)
 }
 
+// A state that an event may move to, and the chance that it does.
+pub data Outcome<State: Owned> { to: State, chance: F64 }
+
+// An event's chance is negative or isn't finite, or it takes its state's total over 1 + 1e-12.
+// `ScheduledModel.last_refused` gives the states and the event.
+pub data BadChance { chance: F64 }
+
+pub BadChance is Shown {
+  fn text(self) -> Text {
+    if @chance < 0.0 or not @chance.is_finite() {
+      return "an event's chances have to be finite and 0 or more, but one is {@chance}"
+    }
+
+    "a state's chances in an event can't add up to over 1, but the chance {@chance} takes them over"
+  }
+}
+
 // A Model whose rates depend on the kind of period. Its answers are about pairs of a state and a
 // kind, so a condition or a reward can depend on both.
-pub type ScheduledModel<State: Key + Copy + Owned, Kind: Key + Copy + Owned> {
+pub type ScheduledModel<State: Key + Copy + Owned, Kind: Key + Copy + Owned, Event: Key + Copy + Owned = NoEvent> {
   states: Graph<State>,
-  schedule: Schedule<Kind>,
+  schedule: Schedule<Kind, Event>,
   transitions: fn(State, Kind) -> List<Transition<State>>,
+  outcomes: fn(State, Event) -> List<Outcome<State>>,
   refused: BadEdge? = none,
 }
   claim every method { @states.remembers(old @states) }
 
-// `transitions` is a named function, as for a Model.
+// Makes a model whose schedule has no events. `transitions` is a named function, as for a Model.
 pub fn ScheduledModel.new(
   start: State,
   take schedule: Schedule<Kind>,
   take transitions: fn(State, Kind) -> List<Transition<State>>,
 ) -> ScheduledModel<State, Kind> {
-  ScheduledModel { states: Graph.new(start), schedule, transitions }
+  ScheduledModel<State, Kind>.with_events(start, schedule, transitions, no_outcomes<State>)
 }
 
-// Returns a snapshot for each of the times, which may be in any order. A period's end counts as
-// part of it.
+fn no_outcomes<State: Owned>(_state: State, _event: NoEvent) -> List<Outcome<State>> { [] }
+
+// `outcomes` lists where an event moves a state. Whatever chance is left stays put.
+pub fn ScheduledModel.with_events(
+  start: State,
+  take schedule: Schedule<Kind, Event>,
+  take transitions: fn(State, Kind) -> List<Transition<State>>,
+  take outcomes: fn(State, Event) -> List<Outcome<State>>,
+) -> ScheduledModel<State, Kind, Event> {
+  ScheduledModel { states: Graph.new(start), schedule, transitions, outcomes }
+}
+
+// Returns a snapshot for each of the times, which may be in any order. One for a period's end is
+// from before its event.
 pub fn ScheduledModel.at(
   edit self,
   times: [F64],
   limits: Limits = Limits {},
-) -> List<Snapshot<(State, Kind)>> fails BadQuestion | BadRate | TooStiff | TooManySteps {
+) -> List<Snapshot<(State, Kind)>>
+    fails BadQuestion | BadRate | BadChance | TooStiff | TooManySteps {
   @snapshots(times, _ => false, limits)
 }
 
@@ -94,25 +139,30 @@ pub fn ScheduledModel.first_arrival(
   times: [F64],
   is_target: fn(State) -> Bool,
   limits: Limits = Limits {},
-) -> List<Arrival<(State, Kind)>> fails BadQuestion | BadRate | TooStiff | TooManySteps {
+) -> List<Arrival<(State, Kind)>>
+    fails BadQuestion | BadRate | BadChance | TooStiff | TooManySteps {
   arrivals_of(@snapshots(times, is_target, limits), ((state, _)) => is_target(state))
 }
 
 // A move that was refused, and what it was listed for.
-pub data Refusal<State: Owned, Kind: Owned> { from: State, to: State, listed_for: ListedFor<Kind> }
+pub data Refusal<State: Owned, Kind: Owned, Event: Owned = NoEvent> {
+  from: State,
+  to: State,
+  listed_for: ListedFor<Kind, Event>,
+}
 
-pub type ListedFor<Kind: Owned> = kind(Kind)
+pub type ListedFor<Kind: Owned, Event: Owned> = kind(Kind) | event(Event)
 
-// Returns the move that the latest `BadRate` was about.
-pub fn ScheduledModel.last_refused(self) -> Refusal<State, Kind>? {
+// Returns the move that the latest `BadRate` or `BadChance` was about.
+pub fn ScheduledModel.last_refused(self) -> Refusal<State, Kind, Event>? {
   BadEdge { from, to, cause, .. } = try @refused
   Refusal { from: @states.state(from), to: @states.state(to), listed_for: @schedule.name_of(cause) }
 }
 
-fn Schedule.name_of(self, cause: Cause) -> ListedFor<Kind> {
+fn Schedule.name_of(self, cause: Cause) -> ListedFor<Kind, Event> {
   match cause {
     :kind(number) => :kind(name_in(@kinds, number))
-    :event(_) => panic("a schedule has no events")
+    :event(number) => :event(name_in(@events, number))
   }
 }
 
@@ -122,13 +172,16 @@ fn ScheduledModel.snapshots(
   times: [F64],
   is_target: fn(State) -> Bool,
   limits: Limits,
-) -> List<Snapshot<(State, Kind)>> fails BadQuestion | BadRate | TooStiff | TooManySteps {
+) -> List<Snapshot<(State, Kind)>>
+    fails BadQuestion | BadRate | BadChance | TooStiff | TooManySteps {
   checked = check_question(times, limits)
   var budget = Budget.new(checked.max_steps)
   findings = search.run(
     edit @states,
     (state, cause) => match @schedule.name_of(cause) {
       :kind(kind) => @transitions(state, kind)
+      :event(event) =>
+        @outcomes(state, event).map(way => Transition { to: way.to, rate: way.chance })
     },
     is_target,
     @schedule.periods,
@@ -138,6 +191,7 @@ fn ScheduledModel.snapshots(
     edit budget,
   ) catch BadEdge(edge) {
     @refused = edge
+    if edge.cause is :event(_) { fail BadChance { chance: edge.rate } }
     fail BadRate { rate: edge.rate }
   }
 
