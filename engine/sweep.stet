@@ -39,8 +39,12 @@ pub type Sweep {
   // A tally for each place that has been reached, whether or not its state was opened. Only those
   // of one kind have a chance.
   pub readonly tallies: Map<Place, Tally>,
+  // The positions of the tallies that have a chance, in order. A schedule can have a great many
+  // stretches, and they shouldn't pay for the places that were left long ago.
+  live: List<Size> = [0],
   pub readonly dropped: Tally = Tally {},
 }
+  claim every at in @live { at < @tallies.size }
 
 // `negligible` and `rare` go into each stretch's plan.
 pub fn Sweep.new(negligible: Amount, rare: Amount = 0.0) -> Sweep {
@@ -126,11 +130,7 @@ fn Sweep.next_stretch(self, stop: Amount) -> (Plan, Amount) fails TooStiff {
 }
 
 fn Sweep.chances(self) -> List<(Size, Amount)> {
-  @tallies.filter_map((place, tally) => if tally.chance > 0.0 {
-    (place.state, tally.chance)
-  } else {
-    none
-  })
+  @live.map(at => (@tallies.key_at(at).state, @tallies.value_at(at).chance))
 }
 
 fn Sweep.absorb(edit self, spread: Spread, duration: Amount) {
@@ -138,13 +138,17 @@ fn Sweep.absorb(edit self, spread: Spread, duration: Amount) {
   claim @dropped.covers(old @dropped) and @dropped.covers(spread.dropped)
   claim not (@dropped.time < (old @dropped.chance) * duration)
 
-  for _, edit tally in @tallies { tally.chance = 0.0 }
+  for at in @live { @tallies.value_at(at).chance = 0.0 }
+  @live.clear()
   for (state, added) in spread.tallies {
-    edit tally = @tallies.get_or_insert(Place { state, kind: @kind }, Tally {})
+    at = @tallies.position_or_insert(Place { state, kind: @kind }, Tally {})
+    if added.chance > 0.0 { @live.push(at) }
+    edit tally = @tallies.value_at(at)
     tally.chance = added.chance
     tally.time += added.time
   }
 
+  @live.sort_by_int(at => at)
   @dropped.time += @dropped.chance * duration + spread.dropped.time
   @dropped.chance += spread.dropped.chance
   @fastest = spread.fastest
@@ -155,13 +159,14 @@ fn Sweep.absorb(edit self, spread: Spread, duration: Amount) {
 fn Sweep.rescale(edit self) {
   var sum = ExactSum.new()
   sum.add(@dropped.chance)
-  for _, tally in @tallies { sum.add(tally.chance) }
+  for at in @live { sum.add(@tallies.value_at(at).chance) }
   total = sum.value()
   if not total.is_near(1.0, greatest_drift) { panic("a stretch gained or lost probability") }
 
   prove total > 0.0, is_amount(@dropped.chance / total)
   @dropped.chance /= total
-  for _, edit tally in @tallies {
+  for at in @live {
+    edit tally = @tallies.value_at(at)
     prove is_amount(tally.chance / total)
     tally.chance /= total
   }
