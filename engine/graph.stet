@@ -55,7 +55,7 @@ pub fn Graph.state(self, number: Size) -> read State {
 }
 
 // Returns a state's row, and requests its transitions if this is the first time.
-pub fn Graph.row(
+pub inline fn Graph.row(
   edit self,
   number: Size,
   cause: Cause,
@@ -75,21 +75,31 @@ pub fn Graph.row(
   claim @records_requests_since(old self)
   claim @remembers(old self), @keeps_numbers_of(old self)
 
-  if @listing(number, cause) is some(listing) { return listing.row() }
+  if @listing(number, cause) is none {
+    listed = request(@state(number), cause, transitions)
+    listing = match cause {
+      :kind(_) => @listing_of(number, cause, listed)
+      :event(_) => @event_listing_of(number, cause, listed)
+    }
 
-  listed = request(@state(number), cause, transitions)
-  listing = match cause {
-    :kind(_) => @listing_of(number, cause, listed)
-    :event(_) => @event_listing_of(number, cause, listed)
+    @record(number, cause, listing)
   }
+
+  listing = @listing(number, cause) else panic("the state's transitions were just requested")
+  match listing {
+    :listed(row) => row
+    :refused(problem) => fail problem
+  }
+}
+
+fn Graph.record(edit self, number: Size, cause: Cause, take listing: Listing) {
+  require number < @states.size
 
   if cause == first_cause {
     @states.value_at(number) = listing
   } else {
     @other_listings[(number, cause)] = listing
   }
-
-  listing.row()
 }
 
 fn Graph.listing(self, number: Size, cause: Cause) -> read Listing? {
@@ -97,13 +107,6 @@ fn Graph.listing(self, number: Size, cause: Cause) -> read Listing? {
 
   if cause != first_cause { return @other_listings.get((number, cause)) }
   if @states.value_at(number) is some(listing) { listing } else { none }
-}
-
-fn Listing.row(self) -> Row fails BadEdge {
-  match self {
-    :listed(row) => row
-    :refused(problem) => fail problem
-  }
 }
 
 pub spec fn Graph.was_requested(self, state: State, cause: Cause) -> Bool {

@@ -168,8 +168,9 @@ fn Search.sweep<State: Key + Copy + Owned>(
   Pass { readings, leaks: @leaks(progress) }
 }
 
-// Decides what to do with a state that probability has reached.
-fn Search.judge<State: Key + Copy + Owned>(
+// Decides what to do with a state that probability has reached. Inlining this and `Graph.row`
+// spares a copy of each row in each stretch.
+inline fn Search.judge<State: Key + Copy + Owned>(
   edit self,
   edit states: Graph<State>,
   transitions: fn(State, Cause) -> List<Transition<State>>,
