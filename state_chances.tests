@@ -354,3 +354,39 @@ test "time zero needs no steps, and a later time can need more than a small limi
 
 expect "{TooManySteps { max_steps: 100 }}"
   == "the question needs more steps than max_steps, which is 100"
+
+// A count rises by one under each kind and each event, up to 3.
+fn rise_unless_asked(count: Int, kind: Text, asked: List<Text>) -> List<Transition<Int>> {
+  if asked.has(kind) { panic("a state and a kind were asked about twice") }
+  counter(count, if count < 3 { 1.0 } else { 0.0 })
+}
+
+fn jump_unless_asked(count: Int, event: Text, asked: List<Text>) -> List<Outcome<Int>> {
+  if asked.has(event) { panic("a state and an event were asked about twice") }
+  [Outcome { to: min(count + 1, 3), chance: 0.5 }]
+}
+
+test "a kind or an event that comes again isn't asked about again" {
+  periods: List<Period<Text, Text>> = [
+    Period { end: 1.0, kind: "quiet", event: "bell" },
+    Period { end: 2.0, kind: "rush", event: "bell" },
+    Period { end: 3.0, kind: "quiet", event: "horn" },
+  ]
+
+  var model = ScheduledModel<Int, Text, Text>.with_events(
+    0,
+    Schedule.new(periods, :start_over),
+    rise_unless_asked(_, _, []),
+    jump_unless_asked(_, _, []),
+  )
+
+  var fresh = copy model, asked = List<Text>()
+  for (time, name) in [(1.0, "quiet"), (1.5, "rush"), (1.5, "bell"), (3.5, "horn")] {
+    _ = model.at([time])
+    asked.push(name)
+    model.transitions = rise_unless_asked(_, _, asked)
+    model.outcomes = jump_unless_asked(_, _, asked)
+  }
+
+  expect model.at([10.0]) == fresh.at([10.0])
+}

@@ -1,3 +1,5 @@
+import ./timetable { Span }
+
 fn queue(length: Int) -> List<Transition<Int>> {
   served = if length > 0 { 1.0 } else { 0.0 }
   [Transition { to: length + 1, rate: 0.9 }, Transition { to: length - 1, rate: served }]
@@ -204,5 +206,43 @@ test "no state is requested twice, wherever the questions run out of steps" {
     expect max_steps > 100
     expect requests.all((_, count) => count == 1) and requests.size == findings.explored_count
     return
+  }
+}
+
+type Small = Int where 0 <= it <= 12
+
+test "on a schedule, only explored states and causes that are reached are requested, once each" (
+  questions: List<(Small, Small, u8)>,
+) {
+  spans: List<Span> = [
+    Span { start: 0.0, length: 1.0, kind: 0, event: 0 },
+    Span { start: 1.0, length: 1.0, kind: 1 },
+    Span { start: 2.0, length: 1.0, kind: 0, event: 1 },
+  ]
+
+  var states = Graph<Int>.new(0), requests = Set<(Int, Cause)>()
+  for (halves, spare_states, steps) in questions {
+    time = F64(halves) / 2.0
+    var budget = Budget.new(1 + 8 * Int(steps)), asked = Set<Int>()
+    listed = run(
+      edit states,
+      (length, cause) => {
+        expect requests.add((length, cause))
+        expect time > if cause == :event(1) { 3.0 } else if cause == :kind(0) { 0.0 } else { 1.0 }
+        asked.add(length)
+        expect asked.size <= 1 + spare_states
+        if cause is :kind(_) { queue(length) } else { [Transition { to: length + 2, rate: 0.5 }] }
+      },
+      _ => false,
+      Timetable.new(spans, 3.0),
+      [time],
+      1e-3,
+      1 + spare_states,
+      edit budget,
+    ).readings[0].tallies catch TooManySteps { .. } {
+      continue
+    }
+
+    expect asked.all(length => listed.any(((place, _)) => states.state(place.state) == length))
   }
 }

@@ -3,10 +3,10 @@
 
 import state_chances { Bounds, Limits, Model, Snapshot, Transition }
 
-const state_count = 6
+pub const state_count = 6
 const rates = [0.0, 1e-7, 0.01, 0.5, 1.0, 3.0, 40.0]
 const times = [4.0, 0.0, 0.03, 60.0, 1.0]
-const tolerances = [0.3, 1e-3, 1e-12, 1e-100]
+pub const tolerances = [0.3, 1e-3, 1e-12, 1e-100]
 
 // This allows for the rounding of a million steps. It's a fraction of each value, since what's
 // dropped as negligible is far smaller than the rounding of a value near one.
@@ -15,18 +15,18 @@ const rounding = 1e-10
 // Values below this lose their digits to underflow.
 const underflow = 1e-290
 
-type State = Int where 0 <= it < state_count
-type RateChoice = Int where 0 <= it < 7
-type ToleranceChoice = Int where 0 <= it < 4
-data Arrow { from: State, to: State, rate: RateChoice }
+pub type State = Int where 0 <= it < state_count
+pub type RateChoice = Int where 0 <= it < 7
+pub type ToleranceChoice = Int where 0 <= it < 4
+pub data Arrow { from: State, to: State, rate: RateChoice }
 
 // Arrows add to the rates and to the work of each step, so a thousand would take minutes.
 type Arrows = List<Arrow> where it.size <= 256
 
 // A ring makes sure that there's somewhere to go, however few the arrows.
-data Chain { ring_rate: RateChoice, arrows: Arrows }
+pub data Chain { ring_rate: RateChoice, arrows: Arrows }
 
-fn transitions(state: Int, chain: Chain) -> List<Transition<Int>> {
+pub fn transitions(state: Int, chain: Chain) -> List<Transition<Int>> {
   var found = List<Transition<Int>>()
   found.push(Transition { to: (state + 1) % state_count, rate: rates[chain.ring_rate] })
   for arrow in chain.arrows {
@@ -38,20 +38,26 @@ fn transitions(state: Int, chain: Chain) -> List<Transition<Int>> {
   found
 }
 
-type Matrix = List<List<F64>>
+pub type Matrix = List<List<F64>>
 
-fn matrix(entry: fn(Int, Int) -> F64) -> Matrix {
+pub fn matrix(entry: fn(Int, Int) -> F64) -> Matrix {
   List.filled_by(state_count, i => List.filled_by(state_count, j => entry(i, j)))
 }
 
-fn product(a: Matrix, b: Matrix) -> Matrix {
+pub fn product(a: Matrix, b: Matrix) -> Matrix {
   matrix((i, j) => List.filled_by(state_count, k => a[i][k] * b[k][j]).sum())
 }
 
 data Truth { chances: List<F64>, times: List<F64> }
 
-// Takes a Taylor series over a short time, and doubles that time until it's long enough.
 fn solve(chain: Chain, target: Int?, time: F64) -> Truth {
+  (chances, spent) = solve_for_each_start(chain, target, time)
+  Truth { chances: chances[0], times: spent[0] }
+}
+
+// Returns the chances and the times. It takes a Taylor series over a short time, and doubles that
+// time until it's long enough.
+pub fn solve_for_each_start(chain: Chain, target: Int?, time: F64) -> (Matrix, Matrix) {
   var generator = matrix((_, _) => 0.0), total_rate = 0.0
   for from in 0..state_count {
     if from == target { continue }
@@ -87,12 +93,12 @@ fn solve(chain: Chain, target: Int?, time: F64) -> Truth {
     chances = matrix((i, j) => squared[i][j] / squared[i].sum())
   }
 
-  Truth { chances: chances[0], times: spent[0] }
+  (chances, spent)
 }
 
 fn is_at_most(a: F64, b: F64) -> Bool { a <= b * (1.0 + rounding) + underflow }
 
-fn holds(bounds: Bounds, truth: F64) -> Bool {
+pub fn holds(bounds: Bounds, truth: F64) -> Bool {
   is_at_most(bounds.low, truth) and is_at_most(truth, bounds.high)
 }
 
