@@ -12,7 +12,14 @@ import ./steps { Budget, TooManySteps }
 
 // The rate of the clock, how long it runs, and the mass that's too small to be worth following.
 // Counts of ticks that are less likely than `rare` aren't weighed, even if they aren't negligible.
-pub data Plan { rate: Amount, duration: Amount, negligible: Amount, rare: Amount = 0.0 }
+pub data Plan {
+  rate: Amount,
+  duration: Amount,
+  negligible: Amount,
+  rare: Amount = 0.0,
+  // What a closed state begins with counts in full toward the bound on its chance, at every tick.
+  counts_held: Bool = false,
+}
 
 // What to do with a closed state that probability has reached: open it, or ask again when it holds
 // a greater chance.
@@ -20,7 +27,13 @@ pub type Verdict = open(Row) | closed_until(F64)
 
 // The tallies by state number, the tally of the mass that was dropped as negligible, and the
 // greatest exit rate among the open states that still matter at the end.
-pub data Spread { tallies: List<(Size, Tally)>, dropped: Tally, fastest: Amount }
+pub data Spread {
+  tallies: List<(Size, Tally)>,
+  dropped: Tally,
+  fastest: Amount,
+  // The closed states that end with enough to be asked about again, and their chances.
+  overdue: List<(Size, Amount)> = [],
+}
 
 // If a state is opened that's faster than the clock, the stretch has to be planned again.
 pub type Outcome = finished(Spread) | outrun_by(Amount)
@@ -34,7 +47,7 @@ type Move { to: Size, share: Amount }
 // A way into a slot that has too many for their flows to be added one after another.
 type WayIn { from: Size, share: Amount }
 
-type Closed { slot: Size, until: F64 }
+type Closed { slot: Size, until: F64, held: Amount = 0.0 }
 
 type Stretch {
   plan: Plan,
@@ -140,6 +153,10 @@ fn Stretch.new(chances: [(Size, Amount)], plan: Plan) -> Stretch {
     stretch.kept[slot] += chance
   }
 
+  if plan.counts_held {
+    for edit closed in stretch.closed { closed.held = stretch.kept[closed.slot] }
+  }
+
   stretch
 }
 
@@ -184,10 +201,10 @@ fn Stretch.open_reached<E>(
 fn Stretch.due(self, at: Size, tick_chance: Amount) -> (Size, Amount)? {
   require at < @closed.size
 
-  Closed { slot, until } = @closed[at]
+  Closed { slot, until, held } = @closed[at]
   mass = @kept[slot] + @inflows[slot]
   prove is_amount(mass)
-  chance = mass * tick_chance
+  chance = held + max(mass - held, 0.0) * tick_chance
   if mass < @plan.negligible or chance < until { return none }
   prove is_amount(chance)
   (@states.key_at(slot), chance)
@@ -308,5 +325,16 @@ fn Stretch.spread(self, mass: Amount, left_out: Amount) -> Spread {
     time: dropped_time * scale * @plan.duration,
   }
 
-  Spread { tallies, dropped, fastest }
+  Spread { tallies, dropped, fastest, overdue: @overdue() }
+}
+
+fn Stretch.overdue(self) -> List<(Size, Amount)> {
+  @closed.filter_map(closed => {
+    chance = @tallies[closed.slot].chance
+    if chance > 0.0 and chance >= closed.until {
+      (@states.key_at(closed.slot), chance)
+    } else {
+      none
+    }
+  })
 }

@@ -144,3 +144,15 @@ test "an event that gathers many small chances loses none of them" {
   chances = List.filled_by(100_001, at => (Size(at), Amount(if at == 0 { 0.5 } else { 1e-17 })))
   expect jump_from(chances, _ => only_to(0, 1.0)).tallies[0].1.chance.is_near(0.5 + 1e-12, 1e-15)
 }
+
+test "a closed state that passes its bar unseen is overdue, unless what it held gives it away" {
+  plan = Plan { rate: 1.0, duration: 0.1, negligible: 1e-30, counts_held: each(false, true) }
+  var budget = Budget.new(none)
+  outcome = advance([(0, 0.5), (1, 0.5)], plan, edit budget, (state, chance) => {
+    if state == 0 { return only_to(1, 1.0) }
+    if chance < 0.53 { :closed_until(0.53) } else { :open(Row {}) }
+  })
+
+  :finished(spread) = outcome else panic("the clock is fast enough")
+  expect spread.overdue.size == if plan.counts_held { 0 } else { 1 }
+}

@@ -5,6 +5,7 @@
 import math { ExactSum }
 import ./amounts { Amount, Tally, greatest_drift, is_amount }
 import ./graph { Cause }
+import ./latecomers { Latecomers }
 import ./steps { Budget, TooManySteps }
 import ./stretch { Plan, Spread, Verdict }
 import ./timetable { Point, Timetable, Turn }
@@ -42,6 +43,7 @@ pub type Sweep {
   // The positions of the tallies that have a chance, in order. A schedule can have a great many
   // stretches, and they shouldn't pay for the places that were left long ago.
   live: List<Size> = [0],
+  latecomers: Latecomers = Latecomers.new(),
   pub readonly dropped: Tally = Tally {},
 }
   claim every at in @live { at < @tallies.size }
@@ -76,7 +78,7 @@ pub fn Sweep.advance_to<E>(
     @begin_next_period(periods)
     if span.event is some(event) {
       spread = stretch.jump(@chances(), @negligible, edit budget, (state, chance) => {
-        judge(state, :event(event), chance)
+        @latecomers.hold(state, chance) else judge(state, :event(event), chance)
       })
 
       @absorb(spread, 0.0)
@@ -106,12 +108,17 @@ fn Sweep.advance_in_period<E>(
     invariant budget.has_paid_since(old budget)
 
     (plan, end) = @next_stretch(stop)
-    match stretch.advance(@chances(), plan, edit budget, judge) {
+    outcome = stretch.advance(@chances(), plan, edit budget, (state, chance) => {
+      @latecomers.hold(state, chance) else judge(state, chance)
+    })
+
+    match outcome {
       :outrun_by(exit_rate) => @fastest = exit_rate
       :finished(spread) => {
         @absorb(spread, plan.duration)
         @rescale()
         @now = end
+        if end == stop { @latecomers.note(spread.overdue) }
       }
     }
   }
@@ -126,7 +133,10 @@ fn Sweep.next_stretch(self, stop: Amount) -> (Plan, Amount) fails TooStiff {
   if end <= @now or time + longest <= time { fail TooStiff { time, rate: @fastest } }
 
   prove is_amount(rate), is_amount(end - @now)
-  (Plan { rate, duration: end - @now, negligible: @negligible, rare: @rare }, end)
+
+  // A leak that has built up over many short periods would otherwise be a latecomer every time.
+  counts_held = @began > 0.0
+  (Plan { rate, duration: end - @now, negligible: @negligible, rare: @rare, counts_held }, end)
 }
 
 fn Sweep.chances(self) -> List<(Size, Amount)> {

@@ -2,7 +2,7 @@
 // leads into slow lines that end, and fast ones that don't. The forks are the same on every run.
 
 import random
-import state_chances { Limits, Model, Snapshot, Transition }
+import state_chances { Limits, Model, Period, Schedule, ScheduledModel, Snapshot, Transition }
 
 const time = 5000.0
 const slow_rate = 0.01
@@ -136,12 +136,32 @@ fn stays_far_from_the_limit(edit rng: random.Rng) -> Bool {
   are_at_most("the share of the limit that's used, where few states would do", shares, 0.1)
 }
 
+fn transitions_in(place: Place, _kind: Int, fork: Fork) -> List<Transition<Place>> {
+  transitions(place, fork)
+}
+
+// A state that reaches the bar as a period ends has to wait, which mustn't hold up a slow line.
+fn is_near_when_cut_into_periods(edit rng: random.Rng) -> Bool {
+  ratios = List.filled_by(300, _ => {
+    fork = draw_fork(edit rng)
+    limits = Limits { max_states: fork.slow_size() + rng.below(3) * rng.below(100) }
+    period = Period<Int> { end: 2000.0 * draw_fraction(edit rng, 2.0), kind: 0 }
+    schedule = Schedule<Int>.new([period], :start_over)
+    var model =
+      ScheduledModel<Place, Int>.new(:stem(fork.stem), schedule, transitions_in(_, _, fork))
+    model.at([time], limits)[0].remainder / fork.plain_search(limits).0
+  })
+
+  are_at_most("the remainder's ratio, on a schedule", ratios, 10.0)
+}
+
 fn main() {
   var rng = random.new(1)
   verdicts = [
     is_near_at_any_limit(edit rng),
     is_near_at_a_tight_limit(edit rng),
     stays_far_from_the_limit(edit rng),
+    is_near_when_cut_into_periods(edit rng),
   ]
 
   if verdicts.has(false) { fail Strayed { about: "the forks" } }
