@@ -1,7 +1,10 @@
 // Tries limits on steps, on small generated chains.
 
 import random
-import state_chances { Limits, Model, Snapshot, TooManySteps, TooStiff, Transition }
+import state_chances {
+  Afterward, Limits, Model, Outcome, Period, Schedule, ScheduledModel, Snapshot, TooManySteps,
+  TooStiff, Transition,
+}
 
 type State = Int where 0 <= it < 4
 data Arrow { from: State, to: State, rate: F64 }
@@ -125,16 +128,19 @@ fn shop_ways(spot: Spot, shop: Shop) -> List<Transition<Spot>> {
   }
 }
 
-// The most rounds are taken where the doors differ widely, and the state limit is tight.
-test "the steps that README.md advises are enough" {
-  var rng = random.new(each(0..300))
-  shop = Shop {
+fn draw_shop(edit rng: random.Rng) -> Shop {
+  Shop {
     arrival_rate: 14.0 * rng.float(),
     doors: List.filled_by(rng.below(20), _ => 10.0.pow(-1.0 - 7.0 * rng.float())),
     return_rate: 5.0 * F64(rng.below(2)),
     has_lobby: rng.below(2) == 0,
   }
+}
 
+// The most rounds are taken where the doors differ widely, and the state limit is tight.
+test "the steps that README.md advises are enough" {
+  var rng = random.new(each(0..300))
+  shop = draw_shop(edit rng)
   time = 1.0 + 15.0 * rng.float()
   jumps = (shop.arrival_rate + 10.0 + shop.doors.sum()) * time
   limits = Limits {
@@ -145,4 +151,82 @@ test "the steps that README.md advises are enough" {
   var model = Model<Spot>.new(if shop.has_lobby { :lobby } else { :queue(0) }, shop_ways(_, shop))
   snapshot = model.at([time], limits)[0]
   expect snapshot.meets_tolerance or snapshot.explored_count == limits.max_states
+}
+
+// A kind sets the shop's speed, and a crowd draws others. So after each event that empties the
+// queue, the clock is outrun again and again.
+fn crowded_ways(spot: Spot, kind: Int, shop: Shop, speeds: List<F64>) -> List<Transition<Spot>> {
+  jobs = if spot is :queue(length) { min(length, 40) } else { 0 }
+  crowded = Shop { ..shop, arrival_rate: shop.arrival_rate * (1.0 + F64(jobs) / 10.0) }
+  shop_ways(spot, crowded).map(way => Transition { to: way.to, rate: way.rate * speeds[kind] })
+}
+
+// An event is the most jobs that it leaves in the queue.
+fn trim_queue(spot: Spot, most: Int) -> List<Outcome<Spot>> {
+  :queue(jobs) = spot else return []
+  [Outcome { to: :queue(min(jobs, most)), chance: 1.0 }]
+}
+
+test "the steps that README.md advises for a schedule are enough" {
+  var rng = random.new(each(0..200))
+  shop = draw_shop(edit rng)
+  var speeds = List<F64>(), periods = List<Period<Int, Int>>(), end = 0.0, jumps = 0.0
+  for kind in 0..=rng.below(3) {
+    length = 10.0.pow(0.3 - 2.0 * rng.float())
+    end += length
+    speeds.push(if rng.below(5) == 0 { 0.0 } else { 10.0.pow(0.5 - 2.0 * rng.float()) })
+    periods.push(Period { end, kind, event: if rng.below(3) == 0 { none } else { rng.below(5) } })
+    jumps += (5.0 * shop.arrival_rate + 10.0 + shop.doors.sum()) * speeds[kind] * length
+  }
+
+  laps = 1 + rng.below(6)
+  advised = F64(laps) * (100.0 * jumps + 5000.0 * F64(periods.size)) + 1000.0
+  limits = Limits {
+    max_states: if rng.below(3) == 0 { 1_000_000 } else { 10 + rng.below(200) },
+    max_steps: advised.to_int() else panic("the jumps are few"),
+  }
+
+  var model = ScheduledModel<Spot, Int, Int>.with_events(
+    if shop.has_lobby { :lobby } else { :queue(0) },
+    Schedule.new(periods, :start_over),
+    crowded_ways(_, _, shop, speeds),
+    trim_queue,
+  )
+
+  snapshot = model.at([F64(laps) * end], limits)[0]
+  expect snapshot.meets_tolerance or snapshot.explored_count == limits.max_states
+}
+
+// A kind is the exponent of its rate.
+fn wild_ring(state: Int, exponent: Int) -> List<Transition<Int>> {
+  [Transition { to: (state + 1) % 4, rate: 1.0.ldexp(exponent) }]
+}
+
+fn turn_back(state: Int, _event: Bool) -> List<Outcome<Int>> {
+  [Outcome { to: (state + 3) % 4, chance: 0.5 }]
+}
+
+type WildPeriods = List<(Exponent, Exponent, Bool?)> where 1 <= it.size <= 4
+
+test "a question with a limit comes to an end, whatever its schedule" (
+  drawn: WildPeriods,
+  afterward: Afterward,
+  exponent: Exponent,
+) {
+  var periods =
+    drawn.map(((end, kind, event)) => Period<Int, Bool> { end: 1.0.ldexp(end), kind, event })
+  periods.sort_by(period => period.end)
+  periods.dedup_by(period => period.end)
+  schedule = Schedule.new(periods, afterward)
+  var model = ScheduledModel<Int, Int, Bool>.with_events(0, schedule, wild_ring, turn_back)
+  time = each(1.0.ldexp(exponent), 2.5 * periods[periods.size - 1].end, F64.max_value())
+  snapshot = (model.at([time], Limits { max_steps: 10_000 })[0] catch TooStiff { .. } {
+    return
+  }) catch TooManySteps { .. } {
+    return
+  }
+
+  expect snapshot.meets_tolerance
+  expect (snapshot.visits.sum(visit => visit.chance) + snapshot.remainder).is_near(1.0, 1e-15)
+  expect snapshot.time_in(_ => true).high.is_near(time, time * 1e-12 + 1e-300)
 }
