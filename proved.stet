@@ -2,7 +2,10 @@
 // them some. The package's users can't import it.
 
 import ./engine/graph { Cause, Graph, Row }
-import ./state_chances { Arrival, Bounds, Limits, Model, Reward, Snapshot, Transition }
+import ./state_chances {
+  Afterward, Arrival, Bounds, Limits, Model, Period, Refusal, Reward, Schedule, ScheduledModel,
+  Snapshot, Transition,
+}
 
 pub fn row_of(
   edit states: Graph<Int>,
@@ -24,6 +27,31 @@ pub fn first_arrival(
   limits: Limits,
 ) -> List<Arrival<Int>> {
   model.first_arrival(times, state => targets.has(state), limits)
+}
+
+pub fn schedule(periods: [Period<Int, Int>], afterward: Afterward) -> Schedule<Int, Int> {
+  Schedule.new(periods, afterward)
+}
+
+pub fn scheduled_at(
+  edit model: ScheduledModel<Int, Int, Int>,
+  times: [F64],
+  limits: Limits,
+) -> List<Snapshot<(Int, Int)>> {
+  model.at(times, limits)
+}
+
+pub fn scheduled_first_arrival(
+  edit model: ScheduledModel<Int, Int, Int>,
+  times: [F64],
+  targets: Set<Int>,
+  limits: Limits,
+) -> List<Arrival<(Int, Int)>> {
+  model.first_arrival(times, state => targets.has(state), limits)
+}
+
+pub fn last_refused(model: ScheduledModel<Int, Int, Int>) -> Refusal<Int, Int, Int>? {
+  model.last_refused()
 }
 
 pub fn chance(snapshot: Snapshot<Int>, states: Set<Int>) -> Bounds {

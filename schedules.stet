@@ -36,6 +36,8 @@ pub type Schedule<Kind: Key + Copy + Owned, Event: Key + Copy + Owned = NoEvent>
 
 pub fn Schedule.new(periods: [Period<Kind, Event>], afterward: Afterward) -> Schedule<Kind, Event>
     fails BadSchedule {
+  claim succeeds == are_in_order(periods)
+
   var kinds = Set<Kind>(), events = Set<Event>(), spans = List<Span>(), start: Amount = 0.0
   for Period { end, kind, event } in periods {
     if not end.is_finite() { fail :not_finite(end) }
@@ -60,6 +62,12 @@ pub fn Schedule.new(periods: [Period<Kind, Event>], afterward: Afterward) -> Sch
   }
 
   Schedule { kinds, events, periods: timetable }
+}
+
+spec fn are_in_order<Kind: Owned, Event: Owned>(periods: [Period<Kind, Event>]) -> Bool {
+  periods.size > 0 and every at, period in periods {
+    period.end.is_finite() and period.end > if at == 0 { 0.0 } else { periods[at - 1].end }
+  }
 }
 
 fn number_in<Name: Key + Copy + Owned>(edit names: Set<Name>, name: Name) -> Size {
@@ -98,7 +106,7 @@ pub type ScheduledModel<State: Key + Copy + Owned, Kind: Key + Copy + Owned, Eve
   outcomes: fn(State, Event) -> List<Outcome<State>>,
   refused: BadEdge? = none,
 }
-  claim every method { @states.remembers(old @states) }
+  claim every method { @states.records_requests_since(old @states) }
 
 // Makes a model whose schedule has no events. `transitions` is a named function, as for a Model.
 pub fn ScheduledModel.new(
@@ -129,6 +137,19 @@ pub fn ScheduledModel.at(
   limits: Limits = Limits {},
 ) -> List<Snapshot<(State, Kind)>>
     fails BadQuestion | BadRate | BadChance | TooStiff | TooManySteps {
+  claim (fails BadQuestion) == not makes_sense(times, limits)
+  claim if succeeds { result.size == times.size }
+  claim if succeeds {
+    every at, snapshot in result { answers(snapshot, times[at], limits) }
+  }
+
+  claim before graph.request<State>(state, cause, _) {
+    graph.is_first_request(state, cause, old @states)
+  }
+
+  claim steps.keeps_to(limits.max_steps)
+  claim if fails TooManySteps(_) { limits.max_steps == steps.taken() }
+
   @snapshots(times, _ => false, limits)
 }
 
@@ -141,6 +162,23 @@ pub fn ScheduledModel.first_arrival(
   limits: Limits = Limits {},
 ) -> List<Arrival<(State, Kind)>>
     fails BadQuestion | BadRate | BadChance | TooStiff | TooManySteps {
+  claim (fails BadQuestion) == not makes_sense(times, limits)
+  claim if succeeds { result.size == times.size }
+  claim if succeeds {
+    every at, arrival in result { answers(arrival.stopped, times[at], limits) }
+  }
+
+  claim if succeeds {
+    every arrival in result { arrival.allows_for_its_remainder() }
+  }
+
+  claim before graph.request<State>(state, cause, _) {
+    graph.is_first_request(state, cause, old @states)
+  }
+
+  claim steps.keeps_to(limits.max_steps)
+  claim if fails TooManySteps(_) { limits.max_steps == steps.taken() }
+
   arrivals_of(@snapshots(times, is_target, limits), ((state, _)) => is_target(state))
 }
 
@@ -174,6 +212,19 @@ fn ScheduledModel.snapshots(
   limits: Limits,
 ) -> List<Snapshot<(State, Kind)>>
     fails BadQuestion | BadRate | BadChance | TooStiff | TooManySteps {
+  claim (fails BadQuestion) == not makes_sense(times, limits)
+  claim if succeeds { result.size == times.size }
+  claim if succeeds {
+    every at, snapshot in result { answers(snapshot, times[at], limits) }
+  }
+
+  claim before graph.request<State>(state, cause, _) {
+    graph.is_first_request(state, cause, old @states)
+  }
+
+  claim steps.keeps_to(limits.max_steps)
+  claim if fails TooManySteps(_) { limits.max_steps == steps.taken() }
+
   checked = check_question(times, limits)
   var budget = Budget.new(checked.max_steps)
   findings = search.run(

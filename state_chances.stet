@@ -22,6 +22,8 @@ import ./engine/timetable { Span, Timetable }
 // An F64 that's finite and isn't negative, and so isn't a NaN either.
 pub type Amount = F64 where 0.0 <= it <= F64.max_value()
 
+const greatest_amount: Amount = F64.max_value()
+
 // A way out of a state: `Transition { to, rate }`. The rate is how many times it would be taken for
 // each unit of time spent in that state.
 pub type Transition<State: Owned> = graph.Transition<State>
@@ -75,7 +77,7 @@ pub type Model<State: Key + Copy + Owned> {
   refused: (Size, Size)? = none,
 }
   // This covers a method that's added later, too.
-  claim every method { @states.remembers(old @states) }
+  claim every method { @states.records_requests_since(old @states) }
 
 // `transitions` is a named function, which may have some arguments filled in, as in
 // `queue(_, settings)`. A state with no transitions is never left.
@@ -100,8 +102,6 @@ pub fn Model.at(edit self, times: [F64], limits: Limits = Limits {}) -> List<Sna
     graph.is_first_request(state, cause, old @states)
   }
 
-  claim @states.records_requests_since(old @states)
-
   // No more steps are taken than the limit allows, and running out means that all of them were.
   claim steps.keeps_to(limits.max_steps)
   claim if fails TooManySteps(_) { limits.max_steps == steps.taken() }
@@ -124,17 +124,12 @@ pub fn Model.first_arrival(
   }
 
   claim if succeeds {
-    every arrival in result {
-      arrival.chance.allows_for(arrival.stopped.remainder, 1.0)
-        and arrival.wait.allows_for(arrival.stopped.remainder_time, arrival.stopped.time)
-    }
+    every arrival in result { arrival.allows_for_its_remainder() }
   }
 
   claim before graph.request<State>(state, cause, _) {
     graph.is_first_request(state, cause, old @states)
   }
-
-  claim @states.records_requests_since(old @states)
 
   claim steps.keeps_to(limits.max_steps)
   claim if fails TooManySteps(_) { limits.max_steps == steps.taken() }
@@ -164,8 +159,6 @@ fn Model.snapshots(
   claim before graph.request<State>(state, cause, _) {
     graph.is_first_request(state, cause, old @states)
   }
-
-  claim @states.records_requests_since(old @states)
 
   claim steps.keeps_to(limits.max_steps)
   claim if fails TooManySteps(_) { limits.max_steps == steps.taken() }
@@ -200,7 +193,7 @@ fn snapshots_of<State: Owned>(
   List.filled_by(checked.times.size, at => {
     // Each reading is freed as its snapshot is made.
     Reading { tallies, remainder } = replace(edit findings.readings[at], Reading {})
-    time = capped(checked.times[at], F64.max_value())
+    time = capped(checked.times[at], greatest_amount)
     Snapshot {
       time,
       visits: tallies.map(((place, tally)) => Visit<State> {
@@ -242,6 +235,11 @@ spec fn answers<State: Owned>(snapshot: Snapshot<State>, time: F64, limits: Limi
 // The bounds are in order between zero and `most`, and leave room for all that's missing.
 spec fn Bounds.allows_for(self, missing: F64, most: F64) -> Bool {
   0.0 <= @low <= @high <= most and @high == min(@low + missing, most)
+}
+
+spec fn Arrival.allows_for_its_remainder(self) -> Bool {
+  @chance.allows_for(@stopped.remainder, 1.0)
+    and @wait.allows_for(@stopped.remainder_time, @stopped.time)
 }
 
 spec fn makes_sense(times: [F64], limits: Limits) -> Bool {

@@ -73,7 +73,7 @@ pub inline fn Graph.row(
 
   claim @was_requested(@state(number), cause)
   claim @records_requests_since(old self)
-  claim @remembers(old self), @keeps_numbers_of(old self)
+  claim @keeps_numbers_of(old self)
 
   if @listing(number, cause) is none {
     listed = request(@state(number), cause, transitions)
@@ -110,18 +110,14 @@ fn Graph.listing(self, number: Size, cause: Cause) -> read Listing? {
 }
 
 pub spec fn Graph.was_requested(self, state: State, cause: Cause) -> Bool {
+  opaque
+
   @states.position(state) is some(number) and @listing(number, cause) is not none
 }
 
 spec fn Graph.keeps_numbers_of(self, earlier: Graph<State>) -> Bool {
   @states.size >= earlier.states.size
     and every number in 0..earlier.states.size { @state(number) == earlier.state(number) }
-}
-
-pub spec fn Graph.remembers(self, earlier: Graph<State>) -> Bool {
-  every state: State, cause: Cause {
-    if earlier.was_requested(state, cause) { @was_requested(state, cause) }
-  }
 }
 
 // The state wasn't requested for this cause before the call that a claim is about, or so far during
@@ -208,6 +204,18 @@ fn Graph.event_listing_of(
   cause: Cause,
   moves: [Transition<State>],
 ) -> Listing {
+  require from < @states.size
+
+  claim @keeps_numbers_of(old self)
+  claim every state: State, other: Cause {
+    @was_requested(state, other) == (old self).was_requested(state, other)
+  }
+
+  claim if result is :listed(listed) {
+    not (listed.exit_rate > 1.0)
+      and every move in moves { move.rate >= 0.0 and move.rate.is_finite() }
+  }
+
   // The rounding of a plain sum of many chances could refuse a good list.
   var edges = List<Edge>(), sum = ExactSum.new()
   for Transition { to, rate: chance } in moves {

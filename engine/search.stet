@@ -54,7 +54,6 @@ pub fn run<State: Key + Copy + Owned>(
   }
 
   claim states.records_requests_since(old states)
-  claim states.remembers(old states)
   claim (old budget).covers_the_call(), budget.has_paid_since(old budget)
   claim if fails TooManySteps(_) { budget.is_spent() }
 
@@ -108,7 +107,6 @@ fn Search.scout<State: Key + Copy + Owned>(
   }
 
   claim states.records_requests_since(old states)
-  claim states.remembers(old states)
   claim (old budget).covers_the_call(), budget.has_paid_since(old budget)
   claim if fails TooManySteps(_) { budget.is_spent() }
 
@@ -145,7 +143,6 @@ fn Search.sweep<State: Key + Copy + Owned>(
   }
 
   claim states.records_requests_since(old states)
-  claim states.remembers(old states)
   claim (old budget).covers_the_call(), budget.has_paid_since(old budget)
   claim if fails TooManySteps(_) { budget.is_spent() }
 
@@ -156,8 +153,6 @@ fn Search.sweep<State: Key + Copy + Owned>(
     invariant states.records_requests_since(old states), budget.has_paid_since(old budget)
 
     progress.advance_to(periods.locate(time), periods, edit budget, (state, cause, chance) => {
-      invariant states.remembers(old states)
-
       @judge(edit states, transitions, is_target, purpose, state, cause, chance)
     })
 
@@ -186,6 +181,11 @@ inline fn Search.judge<State: Key + Copy + Owned>(
   }
 
   claim if graph.request called { @region.explored.has(state) }
+  claim before graph.request<State>(asked, asked_for, _) {
+    graph.is_first_request(asked, asked_for, old states)
+  }
+
+  claim states.records_requests_since(old states)
 
   if is_target(states.state(state)) {
     @targets.add(state)
