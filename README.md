@@ -57,6 +57,70 @@ means that a step would be lost in the rounding of the time, and `TooManySteps` 
 needs more than `max_steps`. A reward fails with `BadReward` if a state's rate isn't finite, or if
 what the state earns is beyond an F64.
 
+## Schedules
+Real queues have rush hours, and real backups get inspected. A `ScheduledModel` follows a schedule of
+periods. Each period has a kind, which sets the rates, and may end with an instant event.
+
+```stet
+import local/state_chances { Outcome, Period, Schedule, ScheduledModel, Transition }
+
+type Load = quiet | rush
+type Chore = hand_over
+
+// Jobs arrive at 6 an hour when it's quiet and 18 in the rush, and are served at 10 an hour.
+fn queue(jobs: Int, load: Load) -> List<Transition<Int>> {
+  [
+    Transition { to: jobs + 1, rate: if load == :rush { 18.0 } else { 6.0 } },
+    Transition { to: jobs - 1, rate: if jobs > 0 { 10.0 } else { 0.0 } },
+  ]
+}
+
+// Nine times in ten, another team takes the jobs that are left at the end of a shift.
+fn hand_over(_jobs: Int, _chore: Chore) -> List<Outcome<Int>> { [Outcome { to: 0, chance: 0.9 }] }
+
+fn main() {
+  periods: List<Period<Load, Chore>> = [
+    Period { end: 3.0, kind: :quiet },
+    Period { end: 5.0, kind: :rush },
+    Period { end: 8.0, kind: :quiet, event: :hand_over },
+  ]
+
+  var model = ScheduledModel.with_events(0, Schedule.new(periods, :start_over), queue, hand_over)
+  overflow = model.first_arrival([8.0], jobs => jobs > 20)[0]
+  Console.print(overflow.chance.low.to_fixed(4))  // 0.4718 to be over 20 at some point in a shift
+
+  shift = model.at([8.0])[0]
+  cost = shift.reward(((jobs, load)) => F64(jobs) * (if load == :rush { 3.0 } else { 1.0 }))
+  Console.print(cost.counted.to_fixed(4))  // 102.3706, if a job-hour costs 3 in the rush
+
+  later = model.at([13.0])[0]
+  Console.print(later.chance(((jobs, _)) => jobs > 20).low.to_fixed(4))  // 0.3738 after the next rush
+}
+```
+
+| Call | What it gives |
+|-|-|
+| `Schedule.new(periods, afterward)` | A schedule. The first period begins at zero. After the last, it will `:start_over` without end, or `:keep_last_kind` for good, with no more events. A kind or an event is any value that can be a Map's key. |
+| `ScheduledModel<State, Kind>.new(start, schedule, transitions)` | A model with no events, whose periods are each a `Period<Kind>`. `transitions` is given a state and a kind. |
+| `ScheduledModel.with_events(start, schedule, transitions, outcomes)` | A model with events. `outcomes` is given a state and an event, and lists where it moves to. Whatever chance is left stays put. All states move at once, and only once. |
+| `model.at(times)`, `model.first_arrival(times, is_target)` | The same answers as a Model's, but about `(state, kind)` pairs, so a condition or a reward may depend on both. `visits` lists a state once for each kind that it was reached under. A target is just a state. An event can reach one, and never moves anything out of one. |
+| `model.last_refused()` | The `from` and `to` of the latest bad rate or chance, and the kind or event that it was `listed_for`. |
+
+**An answer for a period's end is from before its event,** and has that period's kind. A time counts
+as an end if it's after it by at most 5e-16 of the time, and by less than 1. So whole numbers are
+exact, and 2.1 is the end of the third period of 0.7, though 3 × 0.7 rounds to just under it. Any
+other time is taken as it is. A period lasts just as long in every repeat, however late.
+
+The limits apply to the whole question, with one remainder, and a state counts once toward
+`max_states`. Your functions are asked at most once about each state and kind, and each state and
+event, and only about explored states and the kinds and events that a question reaches.
+
+`Schedule.new` fails with `BadSchedule` if there are no periods, or an end isn't finite, above zero
+and after the one before. A question can also fail with `BadChance`, if an event's chance is negative
+or isn't finite, or a state's chances add up to over 1 + 1e-12. A total that's over one by less
+counts as one. It fails at once with `TooStiff` if it would enter a period that's shorter than the
+gap between neighboring F64s at that time. The failure's `rate` is then one over the period's length.
+
 ## Where the states are spent
 States are explored in rounds, greatest leaks first, and a path doesn't get ahead of a much likelier
 one by being faster. Where paths part, one that's under a third as likely as the likeliest waits its
@@ -76,12 +140,17 @@ to 16 slow lines, the worst seen was 43 times. These are the limits that are lef
   own leaks stay the same. Otherwise an unlikely one can take an allowance in each round. That's
   2,000 states at first with the default limit, and near the limit it's seven eighths of the room. A
   likely path that needs more than the rest is left unfinished.
+- On a schedule, what has built up in an unexplored state is followed by the rates in force when
+  it's explored. That waits for a period that feeds the state, but a path can still look likelier
+  than it is. The bounds hold all the same.
 
 ## Cost and rounding
 The method is uniformization, which takes about one step for each jump that the fastest likely state
 would make in the time asked for. A question goes over that time several times, as it finds more
 states. So don't model an instant change as a huge rate. Once a model has come to rest, a later time
-costs next to nothing, however far off it is. But one that's slow to get there takes every step.
+costs next to nothing, however far off it is. But one that's slow to get there takes every step,
+and so does a schedule that starts over: each period and each event takes at least one. A fast period
+costs only for its own length.
 
 Each step visits the states that hold probability, and can add about 1e-16 of rounding to a chance,
 which the bounds don't include. It's under 1e-15 even where a state has 100,000 ways in or out. Each
@@ -110,15 +179,23 @@ answers as ever.
 - **To be enough,** allow roughly 20 steps for each jump of the fastest likely state, which is its
   total rate times the latest time, and 1,000 more for each time that you ask about. A tolerance far
   below the default takes more. The queue at the top of this page makes 152 jumps, in 1,650 steps.
+- **On a schedule,** allow 100 steps for each jump, and 5,000 more for each period that's entered,
+  counting every repeat, besides the 1,000 for each time. A period's jumps are its length times the
+  greatest total rate under its kind, among the states that are ever likely. Most schedules take far
+  fewer: the shift above makes 152 jumps in 3 periods, in 1,900 steps.
 - **To be quick,** reckon on 10 ns a step for each state that holds probability, or more if states
   have many transitions. A million steps suits most small models, and takes a fraction of a second
-  with a few states. With a million states it takes hours, so lower `max_states` as well.
+  with a few states. With a million states it takes hours, so lower `max_states` as well. A period
+  or an event costs about as much as a few dozen more steps.
 
 ## What's proved, checked and tested
-**Proved,** for the few types of state that this project uses, and for calls that return:
+**Proved,** with or without a schedule, for the few types of state that this project uses, and for
+calls that return:
 - **Questions.** One fails with `BadQuestion` exactly when a time or a limit is out of range. If it
   succeeds, there's one answer for each time, labeled with that time. That it doesn't fail needlessly
-  with `BadRate` or `TooStiff` is only tested.
+  with `BadRate`, `BadChance` or `TooStiff` is only tested.
+- **Schedules.** One is refused exactly when it has no periods, or an end isn't finite, above zero
+  and after the one before. That each period and event then comes at its time is only tested.
 - **The step limit.** A question never takes more steps than `max_steps`, counting all of its work,
   and fails with `TooManySteps` only once it has taken that many. That the failure names the limit,
   that a limit which is enough changes no answer, and that a question with a limit always comes to
@@ -131,12 +208,15 @@ answers as ever.
   is the right sum is only tested.
 - **Rewards.** One is refused exactly when a state's rate or earnings aren't finite, and otherwise
   reports the snapshot's missing time. Its `counted` is only tested, for its sign too.
-- **At most once.** Across all of a Model's questions, even those that fail, its store requests no
-  state twice. That nothing calls your function except through the store is only tested.
+- **At most once.** Across all of a model's questions, even those that fail, its store requests no
+  state twice for the same kind or event. That nothing calls your functions except through the store,
+  that a kind or an event which comes again is known for the same, and that none is asked about
+  before it's reached are only tested.
 - **Rates.** When your function's list is read, it's never accepted with a negative, infinite or NaN
   rate. What's made of it is exactly the transitions that have a positive rate and lead to another
   state, with a finite total. That the total is right, and that the steps use them all, is only
-  tested.
+  tested. An event's list is never accepted with a negative, infinite or NaN chance. The limit on its
+  total, and what's made of it, are only tested.
 - **The state limit.** The explored set never exceeds `max_states`, and the step that requests a state
   only does so for an explored one. `meets_tolerance` is true exactly when the remainder is within
   the tolerance. That the tolerance is met unless the limit is reached is only tested.
@@ -161,10 +241,11 @@ answers as ever.
 **Only tested,** besides what's named above:
 - That the numbers are right and the bounds hold the truth, against textbook formulas and against a
   matrix exponential on generated chains. That comparison is in proportion to each value, so it
-  covers chances that are far below the tolerance.
+  covers chances that are far below the tolerance. It's made on generated schedules too.
+- That cutting a period in two, writing the repeats out or asking about more times changes no answer.
 - That rounding doesn't grow with the number of ways into or out of a state, on generated models.
 - How near the rounds come to taking one greatest leak at a time, on fixed samples of chains and
-  of forks.
-- That the advice on steps is enough, on a fixed sample of queues.
-- That the package can be added to a new project without an error, and that the example above runs
+  of forks, and on forks with schedules.
+- That the advice on steps is enough, on fixed samples of queues, with and without schedules.
+- That the package can be added to a new project without an error, and that the examples above run
   there. The scripts in slow/ do that, and release a program that uses it. They're run by hand.
