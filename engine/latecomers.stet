@@ -6,7 +6,6 @@
 // So that state stays closed until its leak has grown again, or until the next round.
 
 import ./amounts { Amount }
-import ./stretch { Verdict }
 
 // The leak has to grow by this factor, so a period that hardly feeds it can't let it go on.
 const growth = 1.125
@@ -21,10 +20,10 @@ pub fn Latecomers.note(edit self, overdue: [(Size, Amount)]) {
   for (state, chance) in overdue { @bars[state] = chance * growth }
 }
 
-// Returns the verdict on a state that has to wait. Otherwise it's for the caller to judge.
-pub fn Latecomers.hold(edit self, state: Size, chance: Amount) -> Verdict? {
+// Returns the chance that a state has to reach, if it still has to wait.
+pub fn Latecomers.hold(edit self, state: Size, chance: Amount) -> F64? {
   bar = try @bars.get(state)
-  if chance < bar { return :closed_until(bar) }
+  if chance < bar { return bar }
   @bars.swap_remove(state)
   none
 }

@@ -78,7 +78,8 @@ pub fn Sweep.advance_to<E>(
     @begin_next_period(periods)
     if span.event is some(event) {
       spread = stretch.jump(@chances(), @negligible, edit budget, (state, chance) => {
-        @latecomers.hold(state, chance) else judge(state, :event(event), chance)
+        if @latecomers.hold(state, chance) is some(bar) { return :closed_until(bar) }
+        judge(state, :event(event), chance)
       })
 
       @absorb(spread, 0.0)
@@ -109,7 +110,8 @@ fn Sweep.advance_in_period<E>(
 
     (plan, end) = @next_stretch(stop)
     outcome = stretch.advance(@chances(), plan, edit budget, (state, chance) => {
-      @latecomers.hold(state, chance) else judge(state, chance)
+      if @latecomers.hold(state, chance) is some(bar) { return :closed_until(bar) }
+      judge(state, chance)
     })
 
     match outcome {
