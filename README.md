@@ -154,15 +154,16 @@ costs only for its own length.
 
 Each step visits the states that hold probability, and can add about 1e-16 of rounding to a chance,
 which the bounds don't include. It's under 1e-15 even where a state has 100,000 ways in or out. Each
-snapshot keeps its own list of states. These times are from bench/main.stet, on one core:
+period can add as much to an expected time, in proportion to it. Each snapshot keeps its own list of
+states. These times are from bench/main.stet, on one core:
 
 | Model | States | Steps in all | Time |
 |-|-:|-:|-:|
 | Four machines over ten years | 4 | 34,000,000 | 1.5 s |
-| A walk in three dimensions, at 200 times | 41,000 | 6,800 | 6 s, in 520 MB |
-| The same walk, at one later time | 520,000 | 2,600 | 12 s, in 300 MB |
+| A walk in three dimensions, at 200 times | 41,000 | 6,800 | 6 s, in 440 MB |
+| The same walk, at one later time | 520,000 | 2,600 | 12 s, in 310 MB |
 | A count of 100,000 arrivals | 102,000 | 640,000 | 13 s |
-| The walk, later still, stopped by the state limit | 1,000,000 | 5,800 | 55 s, in 470 MB |
+| The walk, later still, stopped by the state limit | 1,000,000 | 5,800 | 55 s, in 480 MB |
 
 ## Limiting the steps
 **By default nothing limits the steps,** so one mistyped rate or time can keep a question running
@@ -234,7 +235,7 @@ calls that return:
 **Checked as it runs,** with a panic if a bug ever broke them:
 - No chance or time in an answer is a NaN, and no exact sum of chances or times is negative.
 - Every few thousand steps, the chances and the remainder add up to within 1e-6 of one, and the times
-  add up as nearly. Both are then rescaled, so that rounding can't build up in the totals.
+  add up as nearly. Both are then rescaled, so that the steps' rounding can't build up in the totals.
 - A few facts that the proofs assume, such as that a state's number is known. `stet prove -v` lists
   these panics.
 
@@ -242,7 +243,8 @@ calls that return:
 - That the numbers are right and the bounds hold the truth, against textbook formulas and against a
   matrix exponential on generated chains. That comparison is in proportion to each value, so it
   covers chances that are far below the tolerance. It's made on generated schedules too.
-- That cutting a period in two, writing the repeats out or asking about more times changes no answer.
+- That cutting a period in two, writing the repeats out or asking about more times changes no answer
+  by more than the remainder and rounding.
 - That rounding doesn't grow with the number of ways into or out of a state, on generated models.
 - How near the rounds come to taking one greatest leak at a time, on fixed samples of chains and
   of forks, and on forks with schedules.
