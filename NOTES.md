@@ -16,7 +16,8 @@ None.
    schedule a state counts once, whatever kinds and events it's explored under.
 6. The states that I allowed are spent where the most probability leaks out, however fast or slow
    each path is:
-   - A state is explored only once its leak reaches the round's bar.
+   - A state is explored only once its leak reaches the round's bar. A starting state's chance
+     counts as a leak into it, and the first bar is the greatest of those that isn't a target's.
    - A round begins with the known leaks that reach it, and passes none over for a smaller one.
    - A round's low bar is at least a thousandth of the greatest known leak, or of the last bar if
      that's lower. It holds for an allowance of states, which leaves at least an eighth of the room.
@@ -30,8 +31,8 @@ None.
    - On forks like those in test/drawn_forks.stet, at every limit, the remainder is within the
      tolerance, or at most 10 times that of taking one greatest leak at a time. Where a few states
      would meet the tolerance, an unlikely path doesn't take the question anywhere near the limit.
-7. A rate, a chance, a schedule, a time or a limit that makes no sense is refused, and never turned
-   into an answer.
+7. A rate, a chance, a list of starts, a schedule, a time or a limit that makes no sense is refused,
+   and never turned into an answer.
 8. The package can be added to a new project without an error.
 9. A question never takes more steps than I allowed, and a limit that's enough never changes an
    answer. README.md's advice on how many to allow is enough. Each period that's entered takes at
@@ -40,6 +41,9 @@ None.
     time, to all states at once. So cutting a period in two, writing the repeats out, or asking
     about more times changes no answer by more than the remainder and rounding.
 11. An event never moves anything out of a target, or out of the remainder.
+12. From several starting states, each answer is the average of the answers from each alone, weighted
+    by their chances, within the remainders and rounding. A list of one state with the chance 1 gives
+    exactly the answers from that state, in the same steps.
 
 ## Other rules
 - A transition to the same state, or with a rate of zero, is ignored. Two to the same state add up.
@@ -55,8 +59,10 @@ None.
 - A bad chance is only noticed in a state that's explored, and that holds probability at the event.
 - Where the last kind is kept, the last period's event happens once, at its end.
 - Times may be unsorted or repeated, and the answers come in the same order. No times, no answers.
-- A start that's a target is reached at time zero. Targets don't count toward `max_states`, and a
-  first-arrival question doesn't request their transitions.
+- A list of starts is refused for its first bad chance ahead of its total. A total that counts as one
+  is scaled to one, whether it's just over or just under.
+- A start that's a target is reached at time zero, with its chance. Targets don't count toward
+  `max_states`, and a first-arrival question doesn't request their transitions.
 - A reward is refused if what any one state earns is beyond an F64. A total that is beyond one is
   infinite.
 - `max_states` counts the states whose transitions are used. Their unexplored neighbors take memory
