@@ -33,17 +33,21 @@ type Listing = listed(Row) | refused(BadEdge)
 pub type Graph<State: Key + Copy + Owned> {
   states: Map<State, Listing?> = Map(),
   other_listings: Map<(Size, Cause), Listing> = Map(),
+  // The starting states have the first numbers, and these chances at time zero.
+  pub readonly start_chances: List<Amount>,
 }
   claim every key, _ in @other_listings { key.0 < @states.size }
 
 const first_cause = Cause.kind(timetable.first_kind)
 
-// The number of the state that a graph is made with.
-pub const start = 0
+pub fn Graph.new(start: State) -> Graph<State> {
+  Graph<State>.from_chances(Map<State, Amount>.of_pairs([(start, 1.0)]))
+}
 
-pub fn Graph.new(first: State) -> Graph<State> {
-  var graph = Graph<State> {}
-  _ = graph.number_of(first)
+// The chances add up to one.
+pub fn Graph.from_chances(starts: Map<State, Amount>) -> Graph<State> {
+  var graph = Graph<State> { start_chances: starts.values() }
+  for state, _ in starts { _ = graph.number_of(state) }
   graph
 }
 

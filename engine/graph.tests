@@ -1,3 +1,6 @@
+// The number of a graph's only starting state.
+const start = 0
+
 fn ways(pairs: [(Text, F64)]) -> List<Transition<Text>> {
   pairs.map(((to, rate)) => Transition { to, rate })
 }

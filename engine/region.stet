@@ -28,7 +28,6 @@ pub spec fn is_ranked(leaks: [Leak]) -> Bool {
 pub type Region {
   pub readonly max_states: Int,
   pub readonly explored: Set<Size> = Set(),
-  // Only the start meets the first bars.
   low_bar: F64 = 1.0,
   high_bar: F64 = 1.0,
   // The low bar holds until this many states are explored.
@@ -49,6 +48,13 @@ pub fn Region.new(max_states: Int) -> Region {
   claim result.max_states == max_states
 
   Region { max_states }
+}
+
+// Explores the likeliest start, and sets the first bars at its chance.
+pub fn Region.begin(edit self, likeliest: Leak) {
+  @low_bar = likeliest.chance
+  @high_bar = likeliest.chance
+  @offer(likeliest.state, likeliest.chance)
 }
 
 pub fn Region.is_full(self) -> Bool { @explored.size >= @max_states }
@@ -233,7 +239,7 @@ fn Region.next_allowed_size(self) -> Int {
 
   size = @explored.size
   twice_wanted = (2.0 * F64(size) * (@wanted_growth() - 1.0)).ceil().to_int()
-    else panic("the start is explored, and a round aims for far fewer states than an Int can count")
+    else panic("a start is explored, and a round aims for far fewer states than an Int can count")
 
   room = @max_states - size
   size + min(twice_wanted, room - room.ceil_div(8))

@@ -3,6 +3,10 @@
 // A scouting sweep explores each state as soon as enough has leaked into it, so one sweep can go
 // any distance. But what had leaked in goes on late, which makes its chances only estimates. So
 // every answer comes from a measuring sweep, which explores nothing new.
+//
+// Only the likeliest start is explored at first. Each of the others is a leak that's there from
+// time zero, so an unlikely one doesn't take a state from a likelier path, or set the pace of the
+// clock.
 
 import ./amounts { Amount, Tally, is_amount, sum_by_halves }
 import ./graph { Cause, Graph, Row, Transition }
@@ -60,12 +64,7 @@ pub fn run<State: Key + Copy + Owned>(
   horizon = times.max() else return Findings { readings: [], explored_count: 0 }
   periods.check_lengths(horizon)
   var search = Search.new(tolerance, max_states)
-  if is_target(states.state(graph.start)) {
-    search.targets.add(graph.start)
-  } else {
-    search.region.offer(graph.start, 1.0)
-  }
-
+  search.begin(states.start_chances, state => is_target(states.state(state)))
   loop {
     invariant states.records_requests_since(old states), budget.has_paid_since(old budget)
 
@@ -88,6 +87,20 @@ fn Search.new(tolerance: Amount, max_states: Int) -> Search {
   rare = min(tolerance / 1000.0, greatest_rare)
   prove is_amount(negligible), is_amount(rare)
   Search { negligible, rare, region: Region.new(max_states) }
+}
+
+// Notes the starts that are targets, and explores the likeliest of the rest.
+fn Search.begin(edit self, start_chances: [Amount], is_target: fn(Size) -> Bool) {
+  var others = List<Leak>()
+  for state, chance in start_chances {
+    if is_target(state) {
+      @targets.add(state)
+    } else if chance > 0.0 {
+      others.push(Leak { state, chance })
+    }
+  }
+
+  if others.max_by(leak => leak.chance) is some(likeliest) { @region.begin(likeliest) }
 }
 
 // Scouts round after round, until little enough leaks out by the horizon or there's no more room.
@@ -146,7 +159,8 @@ fn Search.sweep<State: Key + Copy + Owned>(
   claim (old budget).covers_the_call(), budget.has_paid_since(old budget)
   claim if fails TooManySteps(_) { budget.is_spent() }
 
-  var progress = Sweep.new(@negligible, if purpose is :scouting { @rare } else { 0.0 })
+  rare = if purpose is :scouting { @rare } else { 0.0 }
+  var progress = Sweep.new(states.start_chances, @negligible, rare)
   var readings = List.filled(times.size, Reading {})
   numbered = List.filled_by(times.size, at => (at, times[at]))
   for (at, time) in numbered.sorted_by(((_, time)) => time) {

@@ -144,7 +144,7 @@ fn leaks_near_the_bar(state: Int, _cause: Cause) -> List<Transition<Int>> {
 
 test "a scout explores the leaks that reach the bar and no others, and a measurement none" {
   var states = Graph<Int>.new(0), search = Search.new(1e-12, 100)
-  search.region.offer(graph.start, 1.0)
+  search.begin(states.start_chances, _ => false)
   search.region.grow([Leak { state: 3, chance: 0.5 }], 1e-9)
   expect search.region.bar() == 0.05
 
@@ -245,4 +245,43 @@ test "on a schedule, only explored states and causes that are reached are reques
 
     expect asked.all(length => listed.any(((place, _)) => states.state(place.state) == length))
   }
+}
+
+fn graph_from(take starts: List<(Int, Amount)>) -> Graph<Int> {
+  Graph<Int>.from_chances(Map.of_pairs(starts))
+}
+
+test "with more starts than room, the likeliest are explored and only those are requested" {
+  var states = graph_from([(10, 0.125), (20, 0.5), (30, 0.125), (40, 0.25)])
+  var requested = Set<Int>()
+  limit = each(1..=4)
+  findings = run_freely(
+    edit states,
+    state => {
+      expect requested.add(state)
+      []
+    },
+    _ => false,
+    [0.0, 1.0],
+    1e-9,
+    limit,
+  )
+
+  expect requested == Set.of([20, 40, 10, 30][..limit]) and findings.explored_count == limit
+  for reading in findings.readings {
+    expect reading.remainder.chance.is_near([0.5, 0.25, 0.125, 0.0][limit - 1], 1e-15)
+  }
+}
+
+test "unlikely starts don't take the states from a likely path" {
+  var states = graph_from(List.filled_by(300, at => (-1000 - at, 1e-7)) + [(0, 1.0 - 3e-5)])
+  findings = run_freely(edit states, line_with_doors, _ => false, [1000.0], 1e-9, 201)
+  expect remainder(findings).is_near(1.0 - (1.0 - 3e-5) * (1.0 + 1e-4).powi(-200), 1e-12)
+}
+
+test "starts that are targets take no room, however likely or unlikely they are" {
+  var states = graph_from([(5, 0.75), (0, 0.25), (6, 1e-300)])
+  findings = run_freely(edit states, queue, length => length >= 5, [0.0], 1e-9, 1)
+  expect findings.explored_count == 1 and remainder(findings) == 0.0
+  expect findings.readings[0].tallies.map(((_, tally)) => tally.chance) == [0.75, 0.25, 1e-300]
 }

@@ -42,16 +42,21 @@ pub type Sweep {
   pub readonly tallies: Map<Place, Tally>,
   // The positions of the tallies that have a chance, in order. A schedule can have a great many
   // stretches, and they shouldn't pay for the places that were left long ago.
-  live: List<Size> = [0],
+  live: List<Size>,
   latecomers: Latecomers = Latecomers.new(),
   pub readonly dropped: Tally = Tally {},
 }
   claim every at in @live { at < @tallies.size }
 
-// `negligible` and `rare` go into each stretch's plan.
-pub fn Sweep.new(negligible: Amount, rare: Amount = 0.0) -> Sweep {
-  start = Place { state: graph.start, kind: timetable.first_kind }
-  Sweep { negligible, rare, tallies: Map.of_pairs([(start, Tally { chance: 1.0 })]) }
+// The chances at time zero are by state number. `negligible` and `rare` go into each stretch's
+// plan.
+pub fn Sweep.new(start_chances: [Amount], negligible: Amount, rare: Amount = 0.0) -> Sweep {
+  var tallies = Map<Place, Tally>()
+  for state, chance in start_chances {
+    tallies[Place { state, kind: timetable.first_kind }] = Tally { chance }
+  }
+
+  Sweep { negligible, rare, tallies, live: List.filled_by(tallies.size, at => at) }
 }
 
 // Moves on to a later point. A period's event only happens on the way into the next period. `judge`

@@ -23,7 +23,7 @@ fn Sweep.run_to(edit self, stop: Amount, judge: fn(Size, Amount) -> Verdict) {
 fn Sweep.tally(self, state: Size, kind: Size = 0) -> Tally { @tallies[Place { state, kind }] }
 
 test "many stretches keep the total at one, and add up their times" {
-  var sweep = Sweep.new(1e-30)
+  var sweep = Sweep.new([1.0], 1e-30)
   sweep.run_to(200_000.0, (state, _) => flip(state))
   expect (sweep.tally(0).chance + sweep.tally(1).chance).is_near(1.0, 3e-16)
   expect sweep.tally(1).chance.is_near(0.125, 1e-14)
@@ -31,14 +31,14 @@ test "many stretches keep the total at one, and add up their times" {
 }
 
 test "stopping on the way doesn't change the answer" {
-  var sweep = Sweep.new(1e-30)
+  var sweep = Sweep.new([1.0], 1e-30)
   for stop in [0.0, 0.25, 0.25, 1.0] { sweep.run_to(stop, (state, _) => line([1.0, 20.0], state)) }
 
   expect sweep.tally(1).chance.is_near(((-1.0).exp() - (-20.0).exp()) / 19.0, 1e-15)
 }
 
 test "a fast start doesn't slow down what follows, even far in the future" {
-  var sweep = Sweep.new(1e-30)
+  var sweep = Sweep.new([1.0], 1e-30)
   sweep.run_to(1000.0, (state, _) => line([1e15, 0.001], state))
   expect sweep.tally(1).chance.is_near((-1.0).exp(), 1e-13)
 
@@ -49,13 +49,13 @@ test "a fast start doesn't slow down what follows, even far in the future" {
 
 test "the greatest and the least rates work" {
   rate = each(F64.max_value(), 1e-308)
-  var sweep = Sweep.new(1e-30)
+  var sweep = Sweep.new([1.0], 1e-30)
   sweep.run_to(1.0 / rate, (state, _) => line([rate], state))
   expect sweep.tally(0).chance.is_near((-1.0).exp(), 1e-14)
 }
 
 test "a rate that the time's precision can't follow is refused" {
-  var sweep = Sweep.new(1e-30)
+  var sweep = Sweep.new([1.0], 1e-30)
   sweep.now = 1e6
   expect sweep.run_to(2e6, (state, _) => line([1.0, 1e300], state)) fails TooStiff { .. }
   sweep.run_to(2e6, (state, _) => line([1.0, 1e300], state)) catch TooStiff { time, rate } {
@@ -64,7 +64,7 @@ test "a rate that the time's precision can't follow is refused" {
 }
 
 test "mass that one stretch drops misses the time of every later one" {
-  var sweep = Sweep.new(1e-3)
+  var sweep = Sweep.new([1.0], 1e-3)
   for stop in 1..=20 {
     sweep.run_to(F64(stop), (state, _) => line([1.0, 1.0, 1.0], state))
   }
@@ -74,14 +74,14 @@ test "mass that one stretch drops misses the time of every later one" {
 }
 
 test "a high rate late in the day is followed, if the time's precision allows" {
-  var sweep = Sweep.new(1e-30)
+  var sweep = Sweep.new([1.0], 1e-30)
   sweep.now = 1e6
   sweep.run_to(2e6, (state, _) => line([1e12], state))
   expect sweep.tally(1).chance == 1.0
 }
 
 test "chances that no longer add up to one aren't rescaled as if that were rounding" {
-  var sweep = Sweep.new(1e-30)
+  var sweep = Sweep.new([1.0], 1e-30)
   sweep.dropped.chance = 2e-6
   sim.allow_panics(1)
   expect tasks.isolated(() => {
@@ -108,7 +108,7 @@ fn Sweep.drain(edit self, stop: Amount, periods: Timetable, rates: [Amount], max
 }
 
 test "each kind has its own times, and only the present kind has the chances" {
-  var sweep = Sweep.new(1e-30)
+  var sweep = Sweep.new([1.0], 1e-30)
   for stop in [1.0, 3.0, 3.5] { sweep.drain(stop, alternating(1.0, 2.0), [0.0, 0.5], 1000) }
 
   left = (-1.0).exp()
@@ -118,19 +118,19 @@ test "each kind has its own times, and only the present kind has the chances" {
 }
 
 test "a short period keeps its length late in the day, and doesn't set the next one's pace" {
-  var sweep = Sweep.new(1e-30)
+  var sweep = Sweep.new([1.0], 1e-30)
   sweep.drain(1e10, alternating(1e-5, 1e9), [1e4, 0.0], 300)
   expect sweep.tally(0, 1).chance.is_near((-1.0).exp(), 1e-14)
 }
 
 test "a rate is too stiff for the time since zero, even as its period begins" {
-  var sweep = Sweep.new(1e-30)
+  var sweep = Sweep.new([1.0], 1e-30)
   expect sweep.drain(2e6, alternating(1e6, 1e6), [0.0, 1e300], 100) fails TooStiff { .. }
 }
 
 test "an event happens once, as its period is left" {
   periods = Timetable.new([Span { start: 0.0, length: 2.0, kind: 0, event: 0 }], 2.0)
-  var sweep = Sweep.new(1e-30), budget = Budget.new(none)
+  var sweep = Sweep.new([1.0], 1e-30), budget = Budget.new(none)
   for (stop, count) in [(2.0, 0), (2.0, 0), (2.5, 1), (4.0, 1), (9.0, 4)] {
     sweep.advance_to(periods.locate(stop), periods, edit budget, (state, cause, _) => {
       line(List.filled(if cause is :event(_) { 9 } else { 0 }, 1.0), state)
