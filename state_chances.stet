@@ -1,8 +1,9 @@
 // Computes how the chances of a continuous-time Markov model's states change over time.
 //
-// Give a Model a starting state and a function that lists a state's transitions, and then ask it
-// questions. There may be endlessly many states. Only the likely ones are explored, and each answer
-// says how much probability that left out. If the rates change with time, use a ScheduledModel.
+// Give a Model a starting state, or several with their chances, and a function that lists a state's
+// transitions, and then ask it questions. There may be endlessly many states. Only the likely ones
+// are explored, and each answer says how much probability that left out. If the rates change with
+// time, use a ScheduledModel.
 
 pub module
 
@@ -15,6 +16,7 @@ import math { ExactSum }
 import ./engine/amounts { total_of }
 import ./engine/graph { BadEdge, Cause, Graph }
 import ./engine/search { Findings, Reading }
+import ./engine/starts as starting
 import ./engine/steps { Budget }
 import ./engine/sweep { Place }
 import ./engine/timetable { Span, Timetable }
@@ -27,6 +29,13 @@ const greatest_amount: Amount = F64.max_value()
 // A way out of a state: `Transition { to, rate }`. The rate is how many times it would be taken for
 // each unit of time spent in that state.
 pub type Transition<State: Owned> = graph.Transition<State>
+
+// A state that a model may start from, and the chance that it does: `Start { state, chance }`.
+pub type Start<State: Owned> = starting.Start<State>
+
+// Why a list of starts was refused: it's `:empty`, its first chance that's negative or isn't finite
+// is `:chance(position, chance)`, or its `:total(total)` isn't within 1e-12 of one.
+pub type BadStarts = starting.BadStarts
 
 // The rate is negative or isn't finite, or it takes its state's total rate beyond an F64.
 // The model's `last_refused` gives the states. They aren't here because a function that asks two
@@ -88,6 +97,15 @@ pub fn Model.new(
   Model { states: Graph.new(start), transitions }
 }
 
+// Makes a model that starts from one of several states, whose chances have to add up to one. A
+// state that's listed twice has the sum of its chances, and a chance of zero is ignored.
+pub fn Model.from_starts(
+  starts: [Start<State>],
+  take transitions: fn(State) -> List<Transition<State>>,
+) -> Model<State> fails BadStarts {
+  Model { states: Graph.from_chances(starting.chances_of(starts)), transitions }
+}
+
 // Returns a snapshot for each of the times, which may be in any order.
 pub fn Model.at(edit self, times: [F64], limits: Limits = Limits {}) -> List<Snapshot<State>>
     fails BadQuestion | BadRate | TooStiff | TooManySteps {
@@ -110,7 +128,7 @@ pub fn Model.at(edit self, times: [F64], limits: Limits = Limits {}) -> List<Sna
 }
 
 // For each of the times, returns the chance that a target state has been reached by then, even if
-// it has been left since. If the start is a target, it's reached at time zero.
+// it has been left since. A start that's a target is reached at time zero, with its chance.
 pub fn Model.first_arrival(
   edit self,
   times: [F64],
