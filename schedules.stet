@@ -129,6 +129,32 @@ pub fn ScheduledModel.with_events(
   ScheduledModel { states: Graph.new(start), schedule, transitions, outcomes }
 }
 
+// As `new`, but from one of several states, as for `Model.from_starts`. Their chances come under
+// the first period's kind.
+pub fn ScheduledModel.from_starts(
+  starts: [Start<State>],
+  take schedule: Schedule<Kind>,
+  take transitions: fn(State, Kind) -> List<Transition<State>>,
+) -> ScheduledModel<State, Kind> fails BadStarts {
+  ScheduledModel<State, Kind>.from_starts_with_events(
+    starts,
+    schedule,
+    transitions,
+    no_outcomes<State>,
+  )
+}
+
+// As `with_events`, but from one of several states.
+pub fn ScheduledModel.from_starts_with_events(
+  starts: [Start<State>],
+  take schedule: Schedule<Kind, Event>,
+  take transitions: fn(State, Kind) -> List<Transition<State>>,
+  take outcomes: fn(State, Event) -> List<Outcome<State>>,
+) -> ScheduledModel<State, Kind, Event> fails BadStarts {
+  states = Graph.from_chances(starting.chances_of(starts))
+  ScheduledModel { states, schedule, transitions, outcomes }
+}
+
 // Returns a snapshot for each of the times, which may be in any order. One for a period's end is
 // from before its event.
 pub fn ScheduledModel.at(

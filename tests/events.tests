@@ -1,8 +1,8 @@
 // Tries schedules whose periods end with events.
 
 import state_chances {
-  Afterward, BadChance, Bounds, Limits, Outcome, Period, Schedule, ScheduledModel, Snapshot,
-  TooManySteps, Transition,
+  Afterward, BadChance, BadStarts, Bounds, Limits, Outcome, Period, Schedule, ScheduledModel,
+  Snapshot, Start, TooManySteps, Transition,
 }
 import ./periods { pins }
 
@@ -34,6 +34,26 @@ test "inspections mend the pumps, but don't undo an arrival" {
 
   expect pins(snapshots[2].time_in(((down, _)) => down == 2), 23.6874298719)
   expect pins(model.first_arrival([8760.0], down => down == 2)[0].chance, 0.0675123239)
+}
+
+fn pumps_from(chances: [F64]) -> ScheduledModel<Int, Kind, Event> {
+  starts = List.filled_by(chances.size, down => Start<Int> { state: down, chance: chances[down] })
+  ScheduledModel.from_starts_with_events(starts, bell_at(730.0), pumps, inspect)
+}
+
+test "pumps may be down from the start" {
+  var model = pumps_from([0.9801, 0.0198, 0.0001])
+  snapshots = model.at([730.0, 731.0])
+  for at, truth in [0.0063513214, 0.0006366088] {
+    expect pins(chance_of(2, snapshots[at]), truth) and snapshots[at].meets_tolerance
+  }
+
+  arrivals = model.first_arrival([0.0, 8760.0], down => down == 2)
+  for at, truth in [0.0001, 0.0689272158] {
+    expect pins(arrivals[at].chance, truth) and arrivals[at].stopped.meets_tolerance
+  }
+
+  expect pumps_from([]) fails BadStarts.empty
 }
 
 fn still(_state: Int, _kind: Kind) -> List<Transition<Int>> { [] }

@@ -1,8 +1,8 @@
 // Tries schedules that have no events.
 
 import state_chances {
-  Afterward, BadRate, BadSchedule, Bounds, Limits, Period, Schedule, ScheduledModel, Snapshot,
-  TooManySteps, TooStiff, Transition,
+  Afterward, BadRate, BadSchedule, BadStarts, Bounds, Limits, Period, Schedule, ScheduledModel,
+  Snapshot, Start, TooManySteps, TooStiff, Transition,
 }
 
 // The true value is given to ten places.
@@ -19,14 +19,18 @@ fn queue(jobs: Int, load: Load, rush_rate: F64) -> List<Transition<Int>> {
   ]
 }
 
-fn shift(afterward: Afterward, rush_rate: F64 = 18.0) -> ScheduledModel<Int, Load> {
+fn shift_schedule(afterward: Afterward) -> Schedule<Load> {
   periods: List<Period<Load>> = [
     Period { end: 3.0, kind: :quiet },
     Period { end: 5.0, kind: :rush },
     Period { end: 8.0, kind: :quiet },
   ]
 
-  ScheduledModel<Int, Load>.new(0, Schedule.new(periods, afterward), queue(_, _, rush_rate))
+  Schedule.new(periods, afterward)
+}
+
+fn shift(afterward: Afterward, rush_rate: F64 = 18.0) -> ScheduledModel<Int, Load> {
+  ScheduledModel<Int, Load>.new(0, shift_schedule(afterward), queue(_, _, rush_rate))
 }
 
 fn over_20(snapshot: Snapshot<(Int, Load)>) -> Bounds { snapshot.chance(((jobs, _)) => jobs > 20) }
@@ -125,4 +129,27 @@ test "a schedule that makes no sense is refused, and says why" {
   }
 
   expect refusal([5e-324, F64.max_value()], afterward) == "accepted"
+}
+
+fn shift_from(pairs: [(Int, F64)]) -> ScheduledModel<Int, Load> {
+  starts = pairs.map(((state, chance)) => Start { state, chance })
+  ScheduledModel<Int, Load>.from_starts(starts, shift_schedule(:start_over), queue(_, _, 18.0))
+}
+
+test "a shift starts from a backlog, under its first period's kind" {
+  var model = shift_from([(0, 0.5), (5, 0.3), (15, 0.2)])
+  expect model.at([0.0])[0].chance(pair => pair == (15, :quiet)) == Bounds { low: 0.2, high: 0.2 }
+
+  snapshot = model.at([8.0])[0]
+  expect pins(over_20(snapshot), 0.0939772745) and snapshot.meets_tolerance
+
+  arrival = model.first_arrival([8.0], jobs => jobs > 20)[0]
+  expect pins(arrival.chance, 0.5027607875) and pins(arrival.wait, 6.2486566428)
+  expect arrival.stopped.meets_tolerance
+}
+
+test "a list of one start gives exactly that state's shift, and a bad list gives none" {
+  var listed = shift_from([(0, 1.0)]), plain = shift(:start_over)
+  expect listed.at([0.0, 13.0]) == plain.at([0.0, 13.0])
+  expect shift_from([(0, 0.75), (5, 0.5)]) fails BadStarts.total(_)
 }
