@@ -1,7 +1,7 @@
 // Compares the package with a plain model on small generated chains. The plain model knows every
 // state, and solves the chain by a matrix exponential, with no uniformization.
 
-import state_chances { Bounds, Limits, Model, Snapshot, Transition }
+import state_chances { Arrival, Bounds, Limits, Model, Snapshot, Start, Transition }
 
 pub const state_count = 6
 const rates = [0.0, 1e-7, 0.01, 0.5, 1.0, 3.0, 40.0]
@@ -48,11 +48,32 @@ pub fn product(a: Matrix, b: Matrix) -> Matrix {
   matrix((i, j) => List.filled_by(state_count, k => a[i][k] * b[k][j]).sum())
 }
 
+const weights = [1.0, 0.0, 0.3, 7.0, 1e-3, 1e-13, 1e-40, 1e-200]
+
+type WeightChoice = Int where 0 <= it < 8
+type Weighted = List<(State, WeightChoice)> where it.size <= 8
+
+// The last state has a weight of one, so there's always something to share out.
+pub data DrawnStarts { others: Weighted, last: State }
+
+pub fn DrawnStarts.list(self) -> List<Start<Int>> {
+  weighted = @others.map(((state, choice)) => (state, weights[choice])) + [(@last, 1.0)]
+  total = weighted.sum(((_, weight)) => weight)
+  weighted.map(((state, weight)) => Start<Int> { state, chance: weight / total })
+}
+
+pub const from_zero: List<Start<Int>> = [Start { state: 0, chance: 1.0 }]
+
+// Weighs each starting state's row by its chance.
+pub fn average(rows: Matrix, starts: [Start<Int>]) -> List<F64> {
+  List.filled_by(state_count, to => starts.sum(start => start.chance * rows[start.state][to]))
+}
+
 data Truth { chances: List<F64>, times: List<F64> }
 
-fn solve(chain: Chain, target: Int?, time: F64) -> Truth {
+fn solve(chain: Chain, target: Int?, time: F64, starts: [Start<Int>] = from_zero) -> Truth {
   (chances, spent) = solve_for_each_start(chain, target, time)
-  Truth { chances: chances[0], times: spent[0] }
+  Truth { chances: average(chances, starts), times: average(spent, starts) }
 }
 
 // Returns the chances and the times. It takes a Taylor series over a short time, and doubles that
@@ -133,6 +154,12 @@ fn check(snapshot: Snapshot<Int>, truth: Truth, limits: Limits) {
   expect snapshot.meets_tolerance or snapshot.explored_count == limits.max_states
 }
 
+fn check_arrival(arrival: Arrival<Int>, target: State, truth: Truth, limits: Limits) {
+  check(arrival.stopped, truth, limits)
+  expect holds(arrival.chance, truth.chances[target])
+  expect holds(arrival.wait, truth.times[..target].sum() + truth.times[target + 1..].sum())
+}
+
 test "chances and times agree with the plain model" (
   chain: Chain,
   tolerance: ToleranceChoice,
@@ -154,10 +181,28 @@ test "first arrivals agree with the plain model" (
   limits = Limits { tolerance: tolerances[tolerance], max_states: 1 + spare_states }
   var model = Model<Int>.new(0, transitions(_, chain))
   for at, arrival in model.first_arrival(times, state => state == target, limits) {
-    truth = solve(chain, target, times[at])
-    check(arrival.stopped, truth, limits)
-    expect holds(arrival.chance, truth.chances[target])
-    expect holds(arrival.wait, truth.times[..target].sum() + truth.times[target + 1..].sum())
+    check_arrival(arrival, target, solve(chain, target, times[at]), limits)
+  }
+}
+
+test "from several starts, each answer is the average of the plain model's" (
+  chain: Chain,
+  drawn: DrawnStarts,
+  target: State,
+  tolerance: ToleranceChoice,
+  spare_states: State,
+) {
+  limits = Limits { tolerance: tolerances[tolerance], max_states: 1 + spare_states }
+  starts = drawn.list()
+  var model = Model<Int>.from_starts(starts, transitions(_, chain))
+  snapshots = model.at(times, limits)
+  for at, snapshot in snapshots {
+    check(snapshot, solve(chain, none, times[at], starts), limits)
+  }
+
+  check_time_left_out(snapshots)
+  for at, arrival in model.first_arrival(times, state => state == target, limits) {
+    check_arrival(arrival, target, solve(chain, target, times[at], starts), limits)
   }
 }
 

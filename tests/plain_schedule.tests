@@ -2,11 +2,12 @@
 // through the periods one by one, with a matrix for each period and each event.
 
 import state_chances {
-  Afterward, Limits, Outcome, Period, Schedule, ScheduledModel, Snapshot, Transition,
+  Afterward, Arrival, Limits, Outcome, Period, Schedule, ScheduledModel, Snapshot, Start,
+  Transition,
 }
 import ./plain_model {
-  Arrow, Chain, Matrix, RateChoice, State, ToleranceChoice, holds, matrix, product,
-  solve_for_each_start, state_count, tolerances, transitions,
+  Arrow, Chain, DrawnStarts, Matrix, RateChoice, State, ToleranceChoice, average, from_zero, holds,
+  matrix, product, solve_for_each_start, state_count, tolerances, transitions,
 }
 
 // These are whole quarters, as the ends are, so they often fall on one.
@@ -81,7 +82,7 @@ fn Story.event_matrix(self, event: Int, target: Int?) -> Matrix {
 // `times` has each state's time under each kind.
 data Truth { chances: List<F64>, times: List<List<F64>> }
 
-fn Story.solve(self, target: Int?, time: F64) -> Truth {
+fn Story.solve(self, target: Int?, time: F64, starts: [Start<Int>] = from_zero) -> Truth {
   var reached = matrix((i, j) => if i == j { 1.0 } else { 0.0 }), left = time, count = 0
   var spent = List.filled(2, List.filled(state_count, 0.0))
   loop {
@@ -89,10 +90,16 @@ fn Story.solve(self, target: Int?, time: F64) -> Truth {
     stint = @stints[if is_kept { @stints.size - 1 } else { count % @stints.size }]
     length = if is_kept { left } else { min(left, F64(stint.length) / 4.0) }
     (moved, stayed) = solve_for_each_start(@chain(stint.kind), target, length)
-    for state, more in product(reached, stayed)[0] { spent[stint.kind][state] += more }
+    for state, more in average(product(reached, stayed), starts) {
+      spent[stint.kind][state] += more
+    }
+
     reached = product(reached, moved)
     left -= length
-    if left == 0.0 { return Truth { chances: reached[0], times: spent } }
+    if left == 0.0 {
+      return Truth { chances: average(reached, starts), times: spent }
+    }
+
     if stint.event is some(event) { reached = product(reached, @event_matrix(event, target)) }
     count += 1
   }
@@ -116,6 +123,15 @@ fn check(snapshot: Snapshot<(Int, Int)>, truth: Truth, limits: Limits) {
   expect snapshot.meets_tolerance or snapshot.explored_count == limits.max_states
 }
 
+fn check_arrival(arrival: Arrival<(Int, Int)>, target: State, truth: Truth, limits: Limits) {
+  check(arrival.stopped, truth, limits)
+  expect holds(arrival.chance, truth.chances[target])
+  expect holds(
+    arrival.wait,
+    truth.times.sum(spent => spent[..target].sum() + spent[target + 1..].sum()),
+  )
+}
+
 test "chances and times on a schedule agree with the plain model" (
   story: Story,
   tolerance: ToleranceChoice,
@@ -137,13 +153,32 @@ test "first arrivals on a schedule agree with the plain model" (
   limits = Limits { tolerance: tolerances[tolerance], max_states: 1 + spare_states }
   var model = story.model(story.periods())
   for at, arrival in model.first_arrival(times, state => state == target, limits) {
-    truth = story.solve(target, times[at])
-    check(arrival.stopped, truth, limits)
-    expect holds(arrival.chance, truth.chances[target])
-    expect holds(
-      arrival.wait,
-      truth.times.sum(spent => spent[..target].sum() + spent[target + 1..].sum()),
-    )
+    check_arrival(arrival, target, story.solve(target, times[at]), limits)
+  }
+}
+
+test "from several starts on a schedule, each answer is the average of the plain model's" (
+  story: Story,
+  drawn: DrawnStarts,
+  target: State,
+  tolerance: ToleranceChoice,
+  spare_states: State,
+) {
+  limits = Limits { tolerance: tolerances[tolerance], max_states: 1 + spare_states }
+  starts = drawn.list()
+  var model = ScheduledModel<Int, Int, Int>.from_starts_with_events(
+    starts,
+    Schedule.new(story.periods(), story.afterward),
+    story_transitions(_, _, story),
+    outcomes(_, _, story),
+  )
+
+  for at, snapshot in model.at(times, limits) {
+    check(snapshot, story.solve(none, times[at], starts), limits)
+  }
+
+  for at, arrival in model.first_arrival(times, state => state == target, limits) {
+    check_arrival(arrival, target, story.solve(target, times[at], starts), limits)
   }
 }
 

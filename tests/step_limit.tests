@@ -2,8 +2,8 @@
 
 import random
 import state_chances {
-  Afterward, Limits, Model, Outcome, Period, Schedule, ScheduledModel, Snapshot, TooManySteps,
-  TooStiff, Transition,
+  Afterward, Limits, Model, Outcome, Period, Schedule, ScheduledModel, Snapshot, Start,
+  TooManySteps, TooStiff, Transition,
 }
 
 type State = Int where 0 <= it < 4
@@ -77,6 +77,11 @@ test "a limit that's enough changes no answer, and one that isn't leaves no trac
   if needed > 1 { expect ask(edit model, question, needed - 1) is none }
   expect ask(edit model, question, needed) == unlimited
   expect ask(edit model, question, Int.max_value()) == unlimited
+
+  // A list of one start takes the same steps.
+  var listed = Model<Int>.from_starts([Start { state: 0, chance: 1.0 }], transitions(_, arrows))
+  if needed > 1 { expect ask(edit listed, question, needed - 1) is none }
+  expect ask(edit listed, question, needed) == unlimited
 
   // A step makes at most one jump.
   for snapshot in unlimited {
