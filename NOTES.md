@@ -1,7 +1,13 @@
 # Notes
 
 ## Open questions about the spec
-None.
+**May the rounds change, to keep rule 6 at near ties?** A path doesn't wait for one that's under 1%
+likelier. So about 1 in 2,500 drawn forks goes to the state limit where a few states would do, from
+one start or from a list. One is slow lines of 20 states with the chances 0.9 and 0.0502, beside an
+endless fast one with 0.0498, at the tolerance 0.07. The same 1% let one list in 40,000 leave out
+10.02 times what it had to. The bounds hold all the same. A smaller `clearance` in
+engine/branches.stet cures most of those forks, but it also changes answers that are fine today, and
+today's programs have to get the same ones. So it's left as it was.
 
 ## Rules that must always hold
 1. No chance, expected time or remainder that I'm given is negative, infinite or a NaN.

@@ -6,7 +6,7 @@
 // them.
 
 import random
-import state_chances { Limits, Model, Snapshot, Transition }
+import state_chances { Limits, Model, Snapshot, Start, Transition }
 
 const chain_count = 2000
 const state_count = 60
@@ -15,7 +15,10 @@ const state_count = 60
 const clock_rate = 40.0
 
 type Chain = List<List<Transition<Int>>>
-data Case { chain: Chain, time: F64 }
+
+// The first states are the starts, with these chances.
+data Case { chain: Chain, time: F64, start_chances: List<F64> }
+
 data Strayed { about: Text }
 
 fn check_at_most(about: Str, value: F64, most: F64) {
@@ -23,19 +26,30 @@ fn check_at_most(about: Str, value: F64, most: F64) {
   if not (value <= most) { fail Strayed { about } }
 }
 
-// Each state has one to four transitions, with rates from 0.01 to 10.
-fn draw_case(edit rng: random.Rng) -> Case {
+// Each state has one to four transitions, with rates from 0.01 to 10. The starts' chances may be
+// alike or far apart.
+fn draw_case(edit rng: random.Rng, has_several_starts: Bool) -> Case {
   chain = List.filled_by(state_count, _ => List.filled_by(1 + rng.below(4), _ => {
     Transition<Int> { to: rng.below(state_count), rate: 10.0.pow(1.0 - 3.0 * rng.float()) }
   }))
 
-  Case { chain, time: 0.3 + 4.7 * rng.float() }
+  time = 0.3 + 4.7 * rng.float()
+  if not has_several_starts { return Case { chain, time, start_chances: [1.0] } }
+
+  digits = F64(rng.below(8))
+  weights = List.filled_by(2 + rng.below(19), _ => 10.0.pow(-digits * rng.float()))
+  Case { chain, time, start_chances: weights.map(weight => weight / weights.sum()) }
 }
 
 fn transitions(state: Int, chain: Chain) -> List<Transition<Int>> { chain[state] }
 
 fn Case.ask(self, limits: Limits) -> Snapshot<Int> {
-  var model = Model<Int>.new(0, transitions(_, @chain))
+  starts = List.filled_by(@start_chances.size, state => Start<Int> {
+    state,
+    chance: @start_chances[state],
+  })
+
+  var model = Model<Int>.from_starts(starts, transitions(_, @chain))
   model.at([@time], limits)[0]
 }
 
@@ -44,7 +58,7 @@ fn Case.leaks(self, explored: Set<Int>) -> List<F64> {
   mean = clock_rate * @time
   var masses = List.filled(state_count, 0.0), leaks = List.filled(state_count, 0.0)
   var weight = (-mean).exp(), ticks = 0.0
-  masses[0] = 1.0
+  for state, chance in @start_chances { masses[state] = chance }
   while ticks < mean or weight > 1e-30 {
     for state, mass in masses { leaks[state] += mass * weight }
 
@@ -66,9 +80,9 @@ fn Case.leaks(self, explored: Set<Int>) -> List<F64> {
   leaks
 }
 
-// Returns the plain search's remainders with one state, two states and so on, until it stops.
+// Returns the plain search's remainders with no states, one state and so on, until it stops.
 fn Case.plain_remainders(self, limits: Limits) -> List<F64> {
-  var explored = Set.of([0]), remainders = List<F64>()
+  var explored = Set<Int>(), remainders = List<F64>()
   loop {
     leaks = @leaks(explored)
     remainders.push(leaks.sum())
@@ -77,13 +91,13 @@ fn Case.plain_remainders(self, limits: Limits) -> List<F64> {
   }
 }
 
-fn check_at_the_state_limit(edit rng: random.Rng) {
+fn check_at_the_state_limit(edit rng: random.Rng, has_several_starts: Bool) {
   var ratios = List<F64>(), disagreement = 0.0
   while ratios.size < chain_count {
-    case = draw_case(edit rng)
+    case = draw_case(edit rng, has_several_starts)
     limits = Limits { tolerance: 1e-12, max_states: 3 + rng.below(38) }
     snapshot = case.ask(limits)
-    plain = case.plain_remainders(limits).last() else panic("the start is explored")
+    plain = case.plain_remainders(limits).last() else panic("there's always a first")
     if snapshot.meets_tolerance and plain <= limits.tolerance { continue }
     ratios.push(max(snapshot.remainder, limits.tolerance) / max(plain, limits.tolerance))
 
@@ -101,15 +115,15 @@ fn check_at_the_state_limit(edit rng: random.Rng) {
   check_at_most("the worst ratio", ratios.max() else 0.0, 4.0)
 }
 
-fn check_at_the_tolerance(edit rng: random.Rng) {
+fn check_at_the_tolerance(edit rng: random.Rng, has_several_starts: Bool) {
   var explored = 0, needed = 0
   for _ in 0..chain_count {
-    case = draw_case(edit rng)
+    case = draw_case(edit rng, has_several_starts)
     limits = Limits { tolerance: 10.0.pow(-1.0 - 3.0 * rng.float()) }
     snapshot = case.ask(limits)
     if not snapshot.meets_tolerance { fail Strayed { about: "the tolerance" } }
     explored += snapshot.explored_count
-    needed += case.plain_remainders(limits).size
+    needed += case.plain_remainders(limits).size - 1
   }
 
   check_at_most("the ratio of states at the tolerance", F64(explored) / F64(needed), 1.25)
@@ -117,6 +131,9 @@ fn check_at_the_tolerance(edit rng: random.Rng) {
 
 fn main() {
   var rng = random.new(1)
-  check_at_the_state_limit(edit rng)
-  check_at_the_tolerance(edit rng)
+  for has_several_starts in [false, true] {
+    Console.print(if has_several_starts { "From several starts:" } else { "From one start:" })
+    check_at_the_state_limit(edit rng, has_several_starts)
+    check_at_the_tolerance(edit rng, has_several_starts)
+  }
 }

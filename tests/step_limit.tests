@@ -142,8 +142,29 @@ fn draw_shop(edit rng: random.Rng) -> Shop {
   }
 }
 
+// The starts may be side by side or far apart, and their chances alike or far apart.
+fn draw_starts(edit rng: random.Rng, shop: Shop, are_several: Bool) -> List<Start<Spot>> {
+  if not are_several {
+    return [Start { state: if shop.has_lobby { :lobby } else { :queue(0) }, chance: 1.0 }]
+  }
+
+  digits = F64(rng.below(12))
+  reach = 1 + rng.below(200)
+  weights = List.filled_by(2 + rng.below(30), _ => 10.0.pow(-digits * rng.float()))
+  weights.map(weight => {
+    state: Spot = if shop.has_lobby and rng.below(4) == 0 {
+      :lobby
+    } else {
+      :queue(rng.below(reach))
+    }
+
+    Start { state, chance: weight / weights.sum() }
+  })
+}
+
 // The most rounds are taken where the doors differ widely, and the state limit is tight.
 test "the steps that README.md advises are enough" {
+  has_several_starts = each(false, true)
   var rng = random.new(each(0..300))
   shop = draw_shop(edit rng)
   time = 1.0 + 15.0 * rng.float()
@@ -153,7 +174,8 @@ test "the steps that README.md advises are enough" {
     max_steps: (20.0 * jumps + 1000.0).to_int() else panic("the jumps are few"),
   }
 
-  var model = Model<Spot>.new(if shop.has_lobby { :lobby } else { :queue(0) }, shop_ways(_, shop))
+  var model =
+    Model<Spot>.from_starts(draw_starts(edit rng, shop, has_several_starts), shop_ways(_, shop))
   snapshot = model.at([time], limits)[0]
   expect snapshot.meets_tolerance or snapshot.explored_count == limits.max_states
 }
@@ -173,6 +195,7 @@ fn trim_queue(spot: Spot, most: Int) -> List<Outcome<Spot>> {
 }
 
 test "the steps that README.md advises for a schedule are enough" {
+  has_several_starts = each(false, true)
   var rng = random.new(each(0..200))
   shop = draw_shop(edit rng)
   var speeds = List<F64>(), periods = List<Period<Int, Int>>(), end = 0.0, jumps = 0.0
@@ -191,8 +214,8 @@ test "the steps that README.md advises for a schedule are enough" {
     max_steps: advised.to_int() else panic("the jumps are few"),
   }
 
-  var model = ScheduledModel<Spot, Int, Int>.with_events(
-    if shop.has_lobby { :lobby } else { :queue(0) },
+  var model = ScheduledModel<Spot, Int, Int>.from_starts_with_events(
+    draw_starts(edit rng, shop, has_several_starts),
     Schedule.new(periods, :start_over),
     crowded_ways(_, _, shop, speeds),
     trim_queue,
