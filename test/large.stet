@@ -1,6 +1,7 @@
 // Runs models that are too large for the ordinary tests, and compares them with their formulas.
 
-import state_chances { Limits, Model, Snapshot, Transition }
+import math { exact_sum }
+import state_chances { Limits, Model, Snapshot, Start, Transition }
 
 data WrongAnswer { about: Text }
 
@@ -103,7 +104,29 @@ fn check_fork_that_ends() {
   check_slow_end(snapshot)
 }
 
+// Each state above zero falls to it.
+fn fall(_state: Int) -> List<Transition<Int>> { [Transition { to: 0, rate: 1.0 }] }
+
+// Each start is a little less likely than the one before, and there's only room for half of them.
+fn check_many_starts() {
+  ratio = 1.0 - 1e-5
+  weights = List.filled_by(2_000_000, at => ratio.powi(at))
+  total = exact_sum(weights)
+  starts =
+    List.filled_by(weights.size, state => Start<Int> { state, chance: weights[state] / total })
+  var model = Model<Int>.from_starts(starts, fall)
+  left_out = exact_sum(weights[1_000_000..]) / total
+  for snapshot in model.at([0.0, 1.0]) {
+    check(snapshot.explored_count == 1_000_000, "the starts' limit")
+    check(snapshot.remainder.is_near(left_out, 1e-15), "the starts that are left out")
+
+    still_up = (1.0 - left_out - 1.0 / total) * (-snapshot.time).exp()
+    check(snapshot.chance(state => state > 0).low.is_near(still_up, 1e-14), "the starts' fall")
+  }
+}
+
 fn main() {
+  check_many_starts()
   check_many_ways_in()
   check_many_large_flows()
   check_long_chain()
