@@ -2,9 +2,10 @@
 // them some. The package's users can't import it.
 
 import ./engine/graph { Cause, Graph, Row }
+import ./engine/starts as starting
 import ./state_chances {
-  Afterward, Arrival, Bounds, Limits, Model, Period, Refusal, Reward, Schedule, ScheduledModel,
-  Snapshot, Transition,
+  Afterward, Arrival, Bounds, Limits, Model, Outcome, Period, Refusal, Reward, Schedule,
+  ScheduledModel, Snapshot, Start, Transition,
 }
 
 pub fn row_of(
@@ -14,6 +15,31 @@ pub fn row_of(
   listed: List<Transition<Int>>,
 ) -> Row {
   states.row(number, cause, (_, _) => listed)
+}
+
+fn no_moves(_state: Int) -> List<Transition<Int>> { [] }
+
+fn no_moves_under(_state: Int, _kind: Int) -> List<Transition<Int>> { [] }
+
+fn no_outcomes(_state: Int, _event: Int) -> List<Outcome<Int>> { [] }
+
+pub fn from_starts(starts: [Start<Int>]) -> Model<Int> { Model.from_starts(starts, no_moves) }
+
+pub fn scheduled_from_starts(
+  starts: [Start<Int>],
+  take periods: Schedule<Int>,
+) -> ScheduledModel<Int, Int> {
+  // The prover can't follow this claim on the method itself, in a program that never calls it.
+  claim succeeds == starting.make_sense(starts)
+
+  ScheduledModel<Int, Int>.from_starts(starts, periods, no_moves_under)
+}
+
+pub fn from_starts_with_events(
+  starts: [Start<Int>],
+  take periods: Schedule<Int, Int>,
+) -> ScheduledModel<Int, Int, Int> {
+  ScheduledModel.from_starts_with_events(starts, periods, no_moves_under, no_outcomes)
 }
 
 pub fn at(edit model: Model<Int>, times: [F64], limits: Limits) -> List<Snapshot<Int>> {

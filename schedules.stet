@@ -151,6 +151,8 @@ pub fn ScheduledModel.from_starts_with_events(
   take transitions: fn(State, Kind) -> List<Transition<State>>,
   take outcomes: fn(State, Event) -> List<Outcome<State>>,
 ) -> ScheduledModel<State, Kind, Event> fails BadStarts {
+  claim succeeds == starting.make_sense(starts)
+
   states = Graph.from_chances(starting.chances_of(starts))
   ScheduledModel { states, schedule, transitions, outcomes }
 }

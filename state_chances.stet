@@ -103,6 +103,8 @@ pub fn Model.from_starts(
   starts: [Start<State>],
   take transitions: fn(State) -> List<Transition<State>>,
 ) -> Model<State> fails BadStarts {
+  claim succeeds == starting.make_sense(starts)
+
   Model { states: Graph.from_chances(starting.chances_of(starts)), transitions }
 }
 

@@ -91,8 +91,31 @@ fn Search.new(tolerance: Amount, max_states: Int) -> Search {
 
 // Notes the starts that are targets, and explores the likeliest of the rest.
 fn Search.begin(edit self, start_chances: [Amount], is_target: fn(Size) -> Bool) {
+  // No target is missed, however unlikely.
+  claim every state in 0..start_chances.size {
+    if is_target(state) { @targets.has(state) }
+  }
+
+  // No room is spent on a target, or on a start that's less likely than another.
+  claim every state in @region.explored {
+    (old @region.explored).has(state)
+      or state < start_chances.size
+        and not is_target(state)
+        and every other, chance in start_chances {
+          is_target(other) or not (chance > start_chances[state])
+        }
+  }
+
   var others = List<Leak>()
   for state, chance in start_chances {
+    invariant every leak in others {
+      leak.state < state and not is_target(leak.state) and leak.chance == start_chances[leak.state]
+    }
+
+    invariant every at in 0..state {
+      is_target(at) or not (start_chances[at] > 0.0) or any leak in others { leak.state == at }
+    }
+
     if is_target(state) {
       @targets.add(state)
     } else if chance > 0.0 {
