@@ -121,21 +121,74 @@ or isn't finite, or a state's chances add up to over 1 + 1e-12. A total that's o
 counts as one. It fails at once with `TooStiff` if it would enter a period that's shorter than the
 gap between neighboring F64s at that time. The failure's `rate` is then one over the period's length.
 
+## Starting from several states
+If you don't know which state a model starts in, list the possible ones with their chances. Each
+answer is the average of those from each start alone, weighted by their chances.
+
+```stet
+import local/state_chances { Model, Start, Transition }
+
+fn queue(jobs: Int) -> List<Transition<Int>> {
+  [
+    Transition { to: jobs + 1, rate: 9.0 },
+    Transition { to: jobs - 1, rate: if jobs > 0 { 10.0 } else { 0.0 } },
+  ]
+}
+
+fn main() {
+  // Half of the shifts begin with an empty queue, and the rest with jobs left over.
+  backlog: List<Start<Int>> = [
+    Start { state: 0, chance: 0.5 },
+    Start { state: 5, chance: 0.3 },
+    Start { state: 15, chance: 0.2 },
+  ]
+
+  var model = Model.from_starts(backlog, queue)
+  overflow = model.first_arrival([8.0], jobs => jobs > 20)[0]
+  Console.print(overflow.chance.low.to_fixed(4))  // 0.1434 to be over 20 at some point
+}
+```
+
+| With one start | With a list |
+|-|-|
+| `Model.new` | `Model.from_starts(starts, transitions)` |
+| `ScheduledModel<State, Kind>.new` | `ScheduledModel<State, Kind>.from_starts(starts, schedule, transitions)` |
+| `ScheduledModel.with_events` | `ScheduledModel.from_starts_with_events(starts, schedule, transitions, outcomes)` |
+
+The chances are those at time zero, and on a schedule they come under the first period's kind. A
+state that's listed twice has the sum of its chances, and a chance of zero is ignored. A start that's
+a target is reached at time zero, with its chance.
+
+A start that isn't a target is explored as any state is, likeliest first, and counts toward
+`max_states`. So one that the tolerance can afford to leave out, or that there's no room for, may be
+in the remainder, even at time zero.
+
+The chances have to add up to one, and a total that's within 1e-12 of one counts as one. A list is
+refused as the model is made, with `BadStarts`:
+- `:empty` if it has no starts.
+- `:chance(position, chance)` for its first chance that's negative or isn't finite. Positions count
+  from zero.
+- `:total(total)` if the chances are fine one by one, but their total is further from one.
+
 ## Where the states are spent
 States are explored in rounds, greatest leaks first, and a path doesn't get ahead of a much likelier
 one by being faster. Where paths part, one that's under a third as likely as the likeliest waits its
 turn. A path that's found in the middle of a round can only take that round's allowance of states.
+A starting state's chance counts as a leak into it.
 
 Beside taking one greatest leak at a time, this is the remainder at the state limit:
-- **On small drawn chains,** it averages 4% more, and is 2.6 times as great at the worst seen.
-- **On drawn forks,** with up to three slow lines and two endless fast ones, it's within ten times
-  at every limit, and 6.5 times at the worst seen. Where a few states would meet the tolerance, the
-  question stays far from the limit.
+- **On small drawn chains,** it averages 4% more, and is 2.6 times as great at the worst seen. From
+  several starts, that's 5% and 3.7 times.
+- **On drawn forks,** with up to three slow lines and two endless fast ones, it's seldom over 7 times
+  at any limit, and just over ten times at the worst seen. Where a few states would meet the
+  tolerance, the question stays far from the limit, on all but about 1 fork in 2,500. That goes for a
+  list of starts on the lines too.
 
 No ratio holds for every model, and a higher limit can still give a worse answer. On forks with up
 to 16 slow lines, the worst seen was 43 times. These are the limits that are left:
 - Paths within a factor of three count as equally likely, so a fast one can take the states from
-  several such.
+  several such. Even one that the tolerance can afford doesn't wait for a path that's under 1%
+  likelier.
 - Paths only wait where there are at most 64 leaks, for five rounds of a question, and while their
   own leaks stay the same. Otherwise an unlikely one can take an allowance in each round. That's
   2,000 states at first with the default limit, and near the limit it's seven eighths of the room. A
@@ -197,6 +250,12 @@ calls that return:
   with `BadRate`, `BadChance` or `TooStiff` is only tested.
 - **Schedules.** One is refused exactly when it has no periods, or an end isn't finite, above zero
   and after the one before. That each period and event then comes at its time is only tested.
+- **Lists of starts.** One is refused exactly when it's empty, a chance is negative or isn't finite,
+  or its total isn't within 1e-12 of one. That total is the standard library's exact sum. When the
+  list is read, a refusal names the first bad chance and its position, or else the total, and what's
+  kept is exactly the states with a chance above zero. The step that begins a question notes each
+  start that's a target, and explores only a likeliest of the rest. That each start has the right
+  chance at time zero is only tested.
 - **The step limit.** A question never takes more steps than `max_steps`, counting all of its work,
   and fails with `TooManySteps` only once it has taken that many. That the failure names the limit,
   that a limit which is enough changes no answer, and that a question with a limit always comes to
@@ -243,11 +302,14 @@ calls that return:
 - That the numbers are right and the bounds hold the truth, against textbook formulas and against a
   matrix exponential on generated chains. That comparison is in proportion to each value, so it
   covers chances that are far below the tolerance. It's made on generated schedules too.
+- That each answer from several starts is the weighted average of those from each alone, by the same
+  comparisons. And that a list of one start gives exactly that state's answers, in the same steps.
 - That cutting a period in two, writing the repeats out or asking about more times changes no answer
   by more than the remainder and rounding.
 - That rounding doesn't grow with the number of ways into or out of a state, on generated models.
 - How near the rounds come to taking one greatest leak at a time, on fixed samples of chains and
-  of forks, and on forks with schedules.
-- That the advice on steps is enough, on fixed samples of queues, with and without schedules.
+  of forks, from one start and from several, and on forks with schedules.
+- That the advice on steps is enough, on fixed samples of queues, with and without schedules,
+  from one start and from several.
 - That the package can be added to a new project without an error, and that the examples above run
   there. The scripts in slow/ do that, and release a program that uses it. They're run by hand.

@@ -40,13 +40,16 @@ run_example() {
 
 run_example 1 0.0253 1.4020 34.7613 0.0606
 run_example 2 0.4718 102.3706 0.3738
+run_example 3 0.1434
 
 # Generic code is checked for each type of state, so this makes every call with several. Its `must`
 # line has a release prove the package's guards for them.
 cat > src/main.stet << 'END'
 must only panic explicitly
 
-import local/state_chances { Limits, Model, Outcome, Period, Schedule, ScheduledModel, Transition }
+import local/state_chances {
+  Limits, Model, Outcome, Period, Schedule, ScheduledModel, Start, Transition,
+}
 
 data Room { floor: Int, name: Text }
 type Machine = up | down
@@ -69,6 +72,11 @@ fn ask_everything<State: Key + Copy + Owned>(first: State, second: State) {
 
   _ = model.first_arrival([1.0], state => state == second, Limits {})
   _ = model.last_refused()
+
+  starts: List<Start<State>> =
+    [Start { state: first, chance: 0.5 }, Start { state: second, chance: 0.5 }]
+  var mixed = Model<State>.from_starts(starts, swap_between<State>(_, first, second))
+  _ = mixed.at([1.0], Limits {})
 }
 
 fn to_floor(room: Room, floor: Int) -> List<Transition<Room>> {
@@ -92,6 +100,10 @@ fn ask_on_schedules(start: Room) {
   }
 
   _ = other.last_refused()
+
+  starts: List<Start<Room>> = [Start { state: start, chance: 1.0 }]
+  _ = ScheduledModel<Room, Int>.from_starts(starts, plain, to_floor)
+  _ = ScheduledModel.from_starts_with_events(starts, eventful, to_floor, rename)
 }
 
 fn main() {
