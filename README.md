@@ -112,8 +112,9 @@ exact, and 2.1 is the end of the third period of 0.7, though 3 × 0.7 rounds to 
 other time is taken as it is. A period lasts just as long in every repeat, however late.
 
 The limits apply to the whole question, with one remainder, and a state counts once toward
-`max_states`. Your functions are asked at most once about each state and kind, and each state and
-event, and only about explored states and the kinds and events that a question reaches.
+`max_states`. `transitions` is asked at most once about each state and kind, and `outcomes` about each
+state and event. They're only asked about explored states, and the kinds and events that a question
+reaches.
 
 `Schedule.new` fails with `BadSchedule` if there are no periods, or an end isn't finite, above zero
 and after the one before. A question can also fail with `BadChance`, if an event's chance is negative
@@ -243,53 +244,57 @@ answers as ever.
   or an event costs about as much as a few dozen more steps.
 
 ## What's proved, checked and tested
+**That the numbers are right, and that the true value lies within the bounds, is only tested.** The
+proofs are about what's refused, the limits, and the range of an answer.
+
 **Proved,** with or without a schedule, for the few types of state that this project uses, and for
 calls that return:
 - **Questions.** One fails with `BadQuestion` exactly when a time or a limit is out of range. If it
-  succeeds, there's one answer for each time, labeled with that time. That it doesn't fail needlessly
-  with `BadRate`, `BadChance` or `TooStiff` is only tested.
+  succeeds, there's one answer for each time, labeled with that time.
 - **Schedules.** One is refused exactly when it has no periods, or an end isn't finite, above zero
   and after the one before. That each period and event then comes at its time is only tested.
 - **Lists of starts.** One is refused exactly when it's empty, a chance is negative or isn't finite,
-  or its total isn't within 1e-12 of one. That total is the standard library's exact sum. When the
-  list is read, a refusal names the first bad chance and its position, or else the total, and what's
-  kept is exactly the states with a chance above zero. The step that begins a question notes each
-  start that's a target, and explores only a likeliest of the rest. That each start has the right
-  chance at time zero is only tested.
+  or its total isn't within 1e-12 of one. The check names the first bad chance and its position, or
+  else the total. It keeps exactly the states with a chance above zero, and the first state to be
+  explored is a likeliest one that isn't a target. That each start has the right chance at time zero,
+  even one that's a target, is only tested.
+- **Rates and events' chances.** The check on a state's list never passes one that's negative,
+  infinite or a NaN. Of the transitions, it keeps exactly those that have a positive rate and lead to
+  another state. A state that isn't explored is never checked. These are only tested: that a question
+  fails with `BadRate` or `BadChance` when it should, that it doesn't fail needlessly with those or
+  with `TooStiff`, and that the steps use every transition and outcome.
 - **The step limit.** A question never takes more steps than `max_steps`, counting all of its work,
   and fails with `TooManySteps` only once it has taken that many. That the failure names the limit,
   that a limit which is enough changes no answer, and that a question with a limit always comes to
   an end are only tested.
+- **The state limit.** A question never explores more than `max_states` states. `meets_tolerance` is
+  true exactly when the remainder is within the tolerance. That the tolerance is met unless the limit
+  is reached is only tested.
 - **Never negative.** No arithmetic in the package makes a negative chance or time, and no index is
   out of range. In a snapshot, each chance is from 0 to 1, and each time is from 0 to the snapshot's.
   The upper limits hold because answers are capped there. NaNs and exact sums are checked, as below.
 - **Bounds.** Those from `chance` and `time_in`, and an arrival's `chance` and `wait`, are in order and
-  in the same ranges. `high` is `low` plus what's left out, up to the top of the range. That `low`
-  is the right sum is only tested.
-- **Rewards.** One is refused exactly when a state's rate or earnings aren't finite, and otherwise
-  reports the snapshot's missing time. Its `counted` is only tested, for its sign too.
-- **At most once.** Across all of a model's questions, even those that fail, its store requests no
-  state twice for the same kind or event. That nothing calls your functions except through the store,
-  that a kind or an event which comes again is known for the same, and that none is asked about
-  before it's reached are only tested.
-- **Rates.** When your function's list is read, it's never accepted with a negative, infinite or NaN
-  rate. What's made of it is exactly the transitions that have a positive rate and lead to another
-  state, with a finite total. That the total is right, and that the steps use them all, is only
-  tested. An event's list is never accepted with a negative, infinite or NaN chance. The limit on its
-  total, and what's made of it, are only tested.
-- **The state limit.** The explored set never exceeds `max_states`, and the step that requests a state
-  only does so for an explored one. `meets_tolerance` is true exactly when the remainder is within
-  the tolerance. That the tolerance is met unless the limit is reached is only tested.
-- **Where states are spent.** A state is explored only once the leak that was found for it reaches
-  the round's bar. A round begins with the known leaks that do, and passes none over for a smaller
-  one. It has a low bar for its allowance, and a high one for the rest of the room, which is at least
-  an eighth. The low bar is at least a thousandth of the greatest known leak, or of the last bar if
-  that's lower, and the high one is at least a third. Neither is above that leak. Both are at most
-  half of the last bar, except in up to five rounds that make a path wait. Finding the leaks, and
-  that the right paths wait, are only tested.
-- **Parts of the remainder.** Inside the engine, it's never less than what was dropped as negligible,
-  or than any one unexplored state's share. The time that's dropped covers each later stretch in
-  full. That the remainder is the whole sum of these is only tested.
+  in the same ranges. `high` is `low` plus what's left out, up to the top of the range.
+- **The remainder.** As it's added up, it covers any one unexplored state's share, and what was
+  dropped as too small to follow. That it's the whole sum of these is only tested.
+- **Rewards.** One is refused exactly when the rate or the earnings of a state in the snapshot aren't
+  finite, and otherwise reports the snapshot's missing time. Its `counted` is only tested, for its
+  sign too.
+- **At most once.** A model remembers what `transitions` and `outcomes` list. Across all of its
+  questions, even those that fail, it requests no state twice for the same kind or event, and only
+  requests explored states. That nothing else calls those two functions, that a kind or an event
+  which comes again is known for the same, and that none is asked about before it's reached are only
+  tested. The rule doesn't cover `is_target`, which is asked many times, even about unexplored states.
+- **Where states are spent.** A state's leak is the probability that has flowed into it while it's
+  unexplored. Each round sets a bar, and explores a state only once its leak reaches that. It begins
+  with the known leaks, and passes none over for a smaller one. The bar is low for an allowance of
+  states, and high for the rest of the room, which is at least an eighth.
+
+  The low bar is at least a thousandth, and the high one a third, of whichever is smaller: the
+  greatest known leak, or the last bar. Neither is above that leak. Both are at most half of the last
+  bar, except in up to five rounds that make a path wait. So even the high bar can be far below the
+  greatest leak, and **it isn't proved that the likeliest paths get the states.** That, and finding
+  the leaks, are only tested. REVIEWS.md has a model where they don't get them.
 
 **Checked as it runs,** with a panic if a bug ever broke them:
 - No chance or time in an answer is a NaN, and no exact sum of chances or times is negative.
